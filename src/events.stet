@@ -1,0 +1,16 @@
+// What the processor tells those who watch it.
+
+import ./isa
+
+pub type Event = cycles | instructions | loads | stores | misses | branches | mispredicts
+
+pub const event_count = 7
+
+// One execution of one instruction.
+pub data Step {
+  address: isa.Address,
+  counts: [u8; event_count],  // How many of each event it caused, in the order of Event's cases.
+  is_locked: Bool,            // Whether interrupts are held off when it ends.
+}
+
+pub fn Step.count(self, event: Event) -> u8 { @counts[Int(event)] }
