@@ -1,0 +1,182 @@
+import random
+import ./counter { Method }
+import ./events { Step }
+
+fn profile(
+  steps: [Step],
+  chosen: [Event],
+  slice: Interval,
+  sampling: Sampling,
+  batch_size: BatchSize = 8,
+) -> Map<Event, Reading> {
+  var profiler = Profiler(chosen, slice, sampling)
+  for some_steps in steps.chunks(batch_size) { profiler.watch(Batch(some_steps)) }
+  profiler.finish()
+}
+
+// Straight-line code in which each step causes one of every event. An underscore is a locked step.
+fn steps_of(picture: Str) -> List<Step> {
+  List.filled_by(picture.size, at => Step {
+    address: u16(at),
+    counts: [1; 7],
+    is_locked: picture[at] == '_',
+  })
+}
+
+// Returns the steps at which each of four events was on a counter, with a tick every two cycles.
+fn turns(picture: Str) -> Text {
+  chosen = [Event.loads, :stores, :misses, :cycles]
+  readings = profile(steps_of(picture), chosen, 2, Sampling { method: :precise, period: 1 })
+  chosen.map(event => readings[event].samples.keys().map(at => "{at}").join("")).join("/")
+}
+
+test turns {
+  ""           => "///"
+  ".."         => "01/01//"
+  "..."        => "01/012/2/"
+  ".........." => "016789/012389/2345/4567"
+  ".___...."   => "01234/0123456/567/7"
+}
+
+test "an interrupt on its way is lost at a turn's end, and isn't given to the next event" {
+  readings =
+    profile(steps_of("...."), [:loads, :stores, :misses], 2, Sampling { period: 1, skid: 2 })
+  expect readings[:loads] == Reading { cycles_on: 2, counted: 2, lost: 2 }
+  expect readings[:stores].samples == Map.of_pairs([(u16(2), 1)])
+  expect readings[:misses] == Reading { cycles_on: 2, counted: 2, lost: 2 }
+}
+
+// A plain model, which takes one step and one event at a time.
+type ModelCounter {
+  event: Event,
+  periods: random.Rng,
+  delays: random.Rng,
+  left: Int,
+  delay: Int? = none,
+  reading: Reading = Reading {},
+}
+
+fn ModelCounter.step(edit self, step: Step, sampling: Sampling) {
+  @reading.cycles_on += step.count(:cycles)
+  for _ in 0..step.count(@event) {
+    @reading.counted += 1
+    @left -= 1
+    if @left > 0 { continue }
+
+    @left = sampling.period
+    if sampling.method is :random | :both { @left += @periods.between(-(@left / 2), @left / 2) }
+
+    if sampling.method is :precise | :both {
+      @reading.samples.increment(step.address)
+    } else if @delay is none {
+      @delay = sampling.skid + @delays.between(0, sampling.jitter)
+    } else {
+      @reading.lost += 1
+    }
+  }
+
+  delay = @delay else return
+  @delay = delay - 1
+  if delay <= 0 and not step.is_locked {
+    @reading.samples.increment(step.address)
+    @delay = none
+  }
+}
+
+fn ModelCounter.cancel(edit self) {
+  @reading.lost += Int(@delay is not none)
+  @delay = none
+}
+
+fn model(steps: [Step], chosen: [Event], slice: Int, sampling: Sampling) -> Map<Event, Reading> {
+  var queue = chosen.map(event => {
+    stream = 14 * Int(sampling.trial) + 2 * Int(event)
+    var periods = random.stream(sampling.seed, stream)
+    left = periods.between(1, sampling.period)
+    ModelCounter { event, periods, delays: random.stream(sampling.seed, stream + 1), left }
+  })
+
+  var since_tick = 0
+  for step in steps {
+    for at in 0..min(queue.size, 2) { queue[at].step(step, sampling) }
+    since_tick += step.count(:cycles)
+    if queue.size > 2 and since_tick >= slice and not step.is_locked {
+      queue[0].cancel()
+      queue = queue[1..] + queue[..1]
+      since_tick = 0
+    }
+  }
+
+  for edit counter in queue { counter.cancel() }
+  Map.of(queue, counter => (counter.event, counter.reading))
+}
+
+type BatchSize = Int where 1 <= it <= 40
+type Small = Int where 1 <= it <= 30
+type Delay = u32 where it <= 12
+type EventCount = Int where 1 <= it <= 7
+
+type Scene {
+  seed: Int,
+  events: EventCount,
+  slice: Small,
+  method: Method,
+  period: Small,
+  skid: Delay,
+  jitter: Delay,
+  trial: u32,
+}
+
+fn Scene.sampling(self) -> Sampling {
+  Sampling {
+    method: @method,
+    period: @period,
+    skid: @skid,
+    jitter: @jitter,
+    seed: @seed,
+    trial: @trial,
+  }
+}
+
+fn Scene.chosen(self) -> List<Event> {
+  var rng = random.new(@seed)
+  rng.sample(Event.all, @events)
+}
+
+fn Scene.steps(self) -> List<Step> {
+  var rng = random.new(@seed), is_locked = false
+  List.filled_by(rng.below(150), at => {
+    if rng.chance(if is_locked { 0.2 } else { 0.1 }) { is_locked = not is_locked }
+    var counts = [u8(rng.between(1, 6)), 1, 0, 0, 0, 0, 0]
+    for column in 2..7 { counts[column] = u8(rng.below(2)) }
+    Step { address: u16(at), counts, is_locked }
+  })
+}
+
+test "the profiler agrees with a plain model, wherever batches end" (
+  scene: Scene,
+  size: BatchSize,
+) {
+  expect profile(scene.steps(), scene.chosen(), scene.slice, scene.sampling(), size)
+    == model(scene.steps(), scene.chosen(), scene.slice, scene.sampling())
+}
+
+test "the events share exactly two counters' time" (scene: Scene) {
+  readings = profile(scene.steps(), scene.chosen(), scene.slice, scene.sampling())
+  elapsed = scene.steps().sum(step => Int(step.count(:cycles)))
+  expect readings.values().sum(reading => reading.cycles_on) == min(scene.events, 2) * elapsed
+}
+
+test "what happens while an event is off the counters leaves no trace" (scene: Scene) {
+  // With a miss at every step, and every miss captured, the samples show when it had a turn.
+  var all_missing = copy scene.steps()
+  for edit step in all_missing { step.counts[Int(Event.misses)] = 1 }
+  seen = profile(all_missing, Event.all, scene.slice, Sampling { method: :precise, period: 1 })
+
+  altered = scene.steps().map(step => {
+    if seen[:misses].samples.has(step.address) { step } else { all_missing[step.address] }
+  })
+
+  expect profile(altered, Event.all, scene.slice, scene.sampling())
+    == profile(scene.steps(), Event.all, scene.slice, scene.sampling())
+}
