@@ -1,0 +1,55 @@
+// What a profiler would conclude from a counter's reading and the clock. It never sees the truth.
+
+import ./counter { Reading }
+
+pub type Estimate =
+  | unmeasured  // The event never had a turn on a counter.
+  | no_samples  // It was counted, but nothing says where it happened.
+  | about(Int)
+
+// Supposes that the event went on at the same rate while it was off the counters.
+pub fn total(reading: Reading, elapsed_cycles: Int) -> Estimate {
+  require 0 <= reading.counted <= reading.cycles_on <= elapsed_cycles
+
+  claim (result is :unmeasured) == (reading.cycles_on == 0)
+  claim if reading.cycles_on > 0 {
+    result is :about(count)
+      and -reading.cycles_on
+        <= 2 * (count * reading.cycles_on - reading.counted * elapsed_cycles)
+        <= reading.cycles_on
+  }
+
+  // Scaling never hides an event that was counted, or changes a count that covers the whole run.
+  claim if result is :about(count) {
+    count >= reading.counted and (reading.cycles_on < elapsed_cycles or count == reading.counted)
+  }
+
+  if reading.cycles_on == 0 { return :unmeasured }
+  :about(fraction_of(elapsed_cycles, reading.counted, reading.cycles_on))
+}
+
+// Estimates the events caused by the instructions that got this many of the reading's samples.
+pub fn portion(reading: Reading, elapsed_cycles: Int, samples: Int) -> Estimate {
+  claim (result is :unmeasured) == (reading.cycles_on == 0)
+
+  :about(whole) = total(reading, elapsed_cycles) else return :unmeasured
+  sample_count = reading.sample_count()
+  if sample_count == 0 { return :no_samples }
+  :about(fraction_of(whole, samples, sample_count))
+}
+
+fn fraction_of(whole: Int, numerator: Int, denominator: Int) -> Int {
+  require whole >= 0, 0 <= numerator <= denominator, denominator >= 1
+
+  whole.mul_div(numerator, denominator, :half_up) else never
+}
+
+pub fn Estimate.shown(self) -> Text {
+  claim if self is :unmeasured { result == "unmeasured" }
+
+  match self {
+    :unmeasured => "unmeasured"
+    :no_samples => "no samples"
+    :about(count) => count.with_commas()
+  }
+}
