@@ -1,0 +1,64 @@
+import ./assembly
+
+// It runs 2,102 instructions, which is more than two batches.
+const source = """
+  set r1, 300
+  again: lock
+  load r3, r2
+  store r3, r2
+  unlock
+  add r2, 16
+  sub r1, 1
+  jnz r1, again
+  halt
+  """
+
+fn counts(outcome: Outcome, event: Event) -> List<Int> {
+  List.filled_by(9, address => outcome.truth.count(event, u16(address)))
+}
+
+test "the exact profile is the one worked by hand, whatever the settings" (
+  chosen: List<Event>,
+  slice_cycles: Interval,
+  sampling: Sampling,
+) {
+  plan = Plan { events: Set.of(chosen).keys(), slice_cycles, sampling }
+  outcome = run(assembly.assemble(source), plan)
+
+  expect outcome.stop == :halted and outcome.elapsed_cycles == 14_726
+  expect counts(outcome, :cycles) == [1, 300, 12_600, 600, 300, 300, 300, 324, 1]
+  expect counts(outcome, :instructions) == [1, 300, 300, 300, 300, 300, 300, 300, 1]
+  expect counts(outcome, :loads) == [0, 0, 300, 0, 0, 0, 0, 0, 0]
+  expect counts(outcome, :stores) == [0, 0, 0, 300, 0, 0, 0, 0, 0]
+  expect counts(outcome, :misses) == [0, 0, 300, 0, 0, 0, 0, 0, 0]
+  expect counts(outcome, :branches) == [0, 0, 0, 0, 0, 0, 0, 300, 0]
+  expect counts(outcome, :mispredicts) == [0, 0, 0, 0, 0, 0, 0, 2, 0]
+}
+
+test "with every imperfection taken away, the samples are the truth" {
+  event = each(Event.all)
+  plan = Plan { events: [event], slice_cycles: 10, sampling: Sampling { period: 1, skid: 3 } }
+  outcome = run(assembly.assemble(source), plan)
+  samples = outcome.trials(:precise, event)[0].samples
+  expect List.filled_by(9, address => samples.get(u16(address)) else 0) == counts(outcome, event)
+}
+
+test "every overflow is a sample or is reported lost" (sampling: Sampling) {
+  plan = Plan { events: copy Event.all, slice_cycles: 500, sampling }
+  outcome = run(assembly.assemble(source), plan)
+  for event in Event.all {
+    for (late, precise) in [(Method.plain, Method.precise), (:random, :both)] {
+      reading = outcome.trials(late, event)[0]
+      expect reading.sample_count() + reading.lost
+        == outcome.trials(precise, event)[0].sample_count()
+    }
+  }
+}
+
+test "a limit stops the run after exactly that many instructions" {
+  limit = each(0, 1, 1023, 1024, 1025, 2101, 2102, 2103)
+  plan = Plan { events: [:cycles], slice_cycles: 10, sampling: Sampling { period: 100 }, limit }
+  outcome = run(assembly.assemble(source), plan)
+  expect outcome.truth.total(:instructions) == min(limit, 2102)
+  expect (outcome.stop is none) == (limit < 2102)
+}
