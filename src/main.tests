@@ -1,0 +1,85 @@
+// These run the real main on a simulated machine. Each run has a --limit, since a thorough test
+// also damages the programs, and a damaged one may loop forever.
+import server/scenarios { CommandResult, read_file, read_file_bytes, run_command, write_file }
+
+const examples = embed "../examples/"
+
+fn with_examples(scene: fn()) {
+  scenarios.run(main, autostart: false, files: examples, scene)
+}
+
+// Returns a report's lines, with a single space between columns.
+fn report_of(arguments: Str) -> List<Text> {
+  result = run_command("run --limit 20000 {arguments}")
+  expect result.exit_code == 0 and result.stderr == ""
+  result.stdout.lines().map(line => line.words().list().join(" "))
+}
+
+test "an event with no turn is unmeasured, and one that had a turn can be zero" with scenarios {
+  with_examples(() => {
+    lines = report_of("lockstep.asm -e instructions -e stores -e loads -e misses")
+    expect lines.has("instructions 20,000 20,000 none 100.0% 20 0")
+    expect lines.has("stores 0 0 none 100.0% 0 0")
+    expect lines.has("loads 13,332 unmeasured") and lines.has("misses 1 unmeasured")
+    expect report_of("lockstep.asm").has("stores 0 unmeasured")
+  })
+}
+
+test "a turn that isn't typical gives a wrong total" with scenarios {
+  with_examples(() => {
+    write_file("burst.asm", "load r1, 0\nload r1, 16\nstore r1, 32\nstore r1, 48\nhalt")
+    lines = report_of("burst.asm -e loads -e misses -e stores --slice 84 --period 1 --skid 0")
+    expect lines.has("loads 2 4 +100.0% 50.3% 2 0")
+  })
+}
+
+test "the summary gives the settings" with scenarios {
+  with_examples(() => {
+    expect report_of("late.asm --jitter 2 --method random --period 50")[..2] == [
+      "The program reached the limit after 20,000 instructions and 77,514 cycles.",
+      "Period: random around 50 events. Skid: 3 to 5 instructions. Slice: 100,000 cycles.",
+    ]
+  })
+}
+
+test "assembled bytes run as their source does" with scenarios {
+  with_examples(() => {
+    expect run_command("assemble late.asm -o late.bin") == CommandResult {}
+    expect read_file_bytes("late.bin")?.size == 44
+    expect report_of("late.bin") == report_of("late.asm")
+  })
+}
+
+test "a program that faults is reported as far as it got" with scenarios {
+  with_examples(() => {
+    write_file("zero.bin", [6, 0x10, 0, 0])
+    result = run_command("run --limit 9 zero.bin")
+    expect result.exit_code == 1
+    expect result.stderr == "skid: the program divided by zero at address 0\n"
+    expect result.stdout.contains("after 0 instructions and 0 cycles")
+  })
+}
+
+fn refusal(message: Str) -> CommandResult {
+  CommandResult { exit_code: 2, stderr: "skid: {message}\n" }
+}
+
+test "bad input is refused" with scenarios {
+  with_examples(() => {
+    write_file("bad.asm", "nop\nfrob")
+    write_file("bad.bin", [99, 0, 0, 0])
+    expect run_command("run --limit 9 bad.asm") == refusal("bad.asm: line 2: unknown instruction")
+    expect run_command("run --limit 9 bad.bin")
+      == refusal("bad.bin: unknown opcode 99 at address 0")
+    expect run_command("run none") == refusal("none: no such file or folder")
+    expect run_command("run none -e loads -e loads")
+      == refusal("--event: names an event twice (see --help)")
+    for option in ["--period", "--slice", "--trials"] {
+      expect run_command("run none {option} 0").stderr.starts_with("skid: {option}")
+    }
+
+    expect run_command("assemble late.asm -o ./late.asm")
+      == refusal("--out would overwrite the source")
+    expect run_command("assemble bad.asm -o out").exit_code == 2 and read_file("out") is none
+  })
+}
