@@ -20,6 +20,7 @@ data RunOptions {
   jitter: u32 = 0,                  // add up to N to each skid, at random
   slice: Interval = 100_000,        // cycles between rotations of the counters
   method: Method = :plain,          // whose profile to show
+  top: Size = 8,                    // instructions to list for each event
   trials: session.TrialCount = 10,  // how often to try each method
   seed: Int = 1,                    // for all random choices
   limit: Size?,                     // stop after N instructions
@@ -50,8 +51,10 @@ fn run(file: cli.File, options: RunOptions) -> u8 {
   program = load(file, file.text().ends_with(".asm")) catch e { return refuse("{e}") }
   plan = plan_for(options)
   outcome = session.run(program, plan)
-  view = report.View { method: options.method }
-  io.with_stdout(add => add(report.render(plan, outcome, view))) catch e { return refuse("{e}") }
+  view = report.View { method: options.method, top: options.top }
+  io.with_stdout(add => add(report.render(program, plan, outcome, view))) catch e {
+    return refuse("{e}")
+  }
 
   if outcome.stop is none | some(:halted) { return 0 }
   io.report(

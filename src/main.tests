@@ -33,6 +33,31 @@ test "a turn that isn't typical gives a wrong total" with scenarios {
   })
 }
 
+test "each example blames the instruction that its comment says" with scenarios {
+  with_examples(() => {
+    late = report_of("late.asm -e cycles")
+    expect late.has("The samples blame `6: xor r4, r2`, which caused 3.2%.")
+    expect late.has("The real leader is `3: div r2, 7`, which caused 77.4%.")
+
+    locked = report_of("locked.asm -e misses --period 10")
+    expect locked.has("4: load r3, r2 2,000 100.0% ########## 0 0.0%")
+    expect locked.has("9: unlock 0 0.0% 2,000 100.0% ##########")
+
+    lockstep = report_of("lockstep.asm -e loads --method precise")
+    expect lockstep.count(line => line.ends_with("3,333 25.0% ### 0 0.0%")) == 3
+    expect lockstep.count(line => line.ends_with("3,333 25.0% ### 13,332 100.0% ##########")) == 1
+  })
+}
+
+test "a profile says what isn't known, and leaves no event out" with scenarios {
+  with_examples(() => {
+    lines = report_of("lockstep.asm -e cycles -e misses -e loads --top 1 --period 1000000000")
+    expect lines.has("2: load r2, 0 1 100.0% ########## no samples")
+    expect lines.has("2: load r2, 0 3,333 25.0% ### unmeasured")
+    expect lines.has("3 others 9,999 75.0% ######## unmeasured")
+  })
+}
+
 test "the summary gives the settings" with scenarios {
   with_examples(() => {
     expect report_of("late.asm --jitter 2 --method random --period 50")[..2] == [

@@ -1,16 +1,32 @@
 // Sets what the profilers found beside the truth.
 
 import unicode
+import ./assembly
+import ./comparison { Comparison, Suspect, share }
 import ./counter { Method, Sampling }
 import ./cpu
 import ./estimate
+import ./events { Event }
+import ./isa { Program }
 import ./session { Outcome, Plan }
 
-// The totals and profiles are those of one method's first trial.
-pub data View { method: Method = :plain }
+const bar_width = 10
 
-pub fn render(plan: Plan, outcome: Outcome, view: View) -> Text {
-  [summary(plan, outcome, view.method), totals(plan, outcome, view.method)].join("\n")
+pub data View {
+  method: Method,  // The totals and profiles are those of this method's first trial.
+  top: Size,       // How many instructions each profile lists.
+}
+
+pub fn render(program: Program, plan: Plan, outcome: Outcome, view: View) -> Text {
+  var sections: List<Text> = [
+    summary(plan, outcome, view.method),
+    totals(plan, outcome, view.method),
+  ]
+  for event in plan.events {
+    if outcome.truth.total(event) > 0 { sections.push(profile(program, outcome, event, view)) }
+  }
+
+  sections.join("\n")
 }
 
 fn summary(plan: Plan, outcome: Outcome, method: Method) -> Text {
@@ -70,11 +86,53 @@ fn relative_error(estimated: Int, exact: Int) -> Text {
   "{if estimated > exact { "+" } else { "-" }}{percent((estimated - exact).abs(), exact)}"
 }
 
-fn percent(part: Int, whole: Int) -> Text {
-  require whole > 0
+fn profile(program: Program, outcome: Outcome, event: Event, view: View) -> Text {
+  reading = outcome.trials(view.method, event)[0]
+  compared = Comparison(outcome.truth, event, reading)
+  (top, others) = compared.split_top(view.top)
 
-  "{(100.0 * F64(part) / F64(whole)).to_fixed(1)}%"
+  var lines = top.map(suspect => (listing(program, suspect), suspect.caused, suspect.samples))
+  if not others.is_empty() {
+    lines.push(
+      (
+        quantity(others.size, "other"),
+        others.sum(other => other.caused),
+        others.sum(other => other.samples),
+      )
+    )
+  }
+
+  var rows: List<List<Text>> = [[event.name.upper_ascii(), "exact", "", "", "sampled"]]
+  for (label, caused, samples) in lines {
+    var row: List<Text> = [label, caused.with_commas()]
+    row.append(share_cells(caused, compared.total_caused))
+    row.push(estimate.portion(reading, outcome.elapsed_cycles, samples).shown())
+    if compared.total_samples > 0 { row.append(share_cells(samples, compared.total_samples)) }
+    rows.push(row)
+  }
+
+  table_text = unicode.format_table(rows, [:left, :right, :right, :left, :right, :right, :left])
+  mistake = compared.mistake() else return table_text
+  table_text
+    + "The samples blame {role(program, mistake.blamed, compared)}.\n"
+    + "The real leader is {role(program, mistake.culprit, compared)}.\n"
 }
+
+fn listing(program: Program, suspect: Suspect) -> Text {
+  address = "{suspect.address}".pad_start("{program.size - 1}".size)
+  "{address}: {assembly.disassemble(program[suspect.address])}"
+}
+
+fn role(program: Program, suspect: Suspect, compared: Comparison) -> Text {
+  "`{listing(program, suspect).trim()}`, which caused {percent(suspect.caused, compared.total_caused)}"
+}
+
+fn share_cells(part: Int, whole: Int) -> List<Text> {
+  width = bar_width.mul_div(part, whole, :half_up) else panic("a share is part of a whole")
+  [percent(part, whole), "#".repeat(width)]
+}
+
+fn percent(part: Int, whole: Int) -> Text { "{(100.0 * share(part, whole)).to_fixed(1)}%" }
 
 fn quantity(count: Int, noun: Str) -> Text {
   "{count.with_commas()} {noun}{if count == 1 { "" } else { "s" }}"

@@ -1,0 +1,54 @@
+// One event's sampled profile beside its exact one.
+
+import ./counter { Reading }
+import ./events { Event }
+import ./isa { Address }
+import ./truth { Truth }
+
+pub data Suspect { address: Address, caused: Int, samples: Int }
+
+pub data Comparison {
+  suspects: List<Suspect>,  // Each instruction that caused the event or was blamed, by address.
+  total_caused: Int,
+  total_samples: Int,
+}
+
+pub fn Comparison.new(truth: Truth, event: Event, reading: Reading) -> Comparison {
+  var suspects = List<Suspect>()
+  for at in 0..truth.rows.size {
+    address = Address(at)
+    caused = truth.count(event, address)
+    samples = reading.samples.get(address) else 0
+    if caused > 0 or samples > 0 { suspects.push(Suspect { address, caused, samples }) }
+  }
+
+  Comparison { suspects, total_caused: truth.total(event), total_samples: reading.sample_count() }
+}
+
+// Returns those with the largest share of either profile, by address, and then all the others.
+pub fn Comparison.split_top(self, count: Size) -> (List<Suspect>, List<Suspect>) {
+  var top = @suspects.sorted_by(suspect => -@prominence(suspect))
+  others = top.split_off(min(count, top.size))
+  (top.sorted_by(suspect => suspect.address), others)
+}
+
+fn Comparison.prominence(self, suspect: Suspect) -> F64 {
+  exact = share(suspect.caused, @total_caused)
+  if @total_samples == 0 { exact } else { max(exact, share(suspect.samples, @total_samples)) }
+}
+
+pub data Mistake { blamed: Suspect, culprit: Suspect }
+
+// Returns none unless the samples' leader caused fewer events than another instruction did. A tie
+// for the most samples is settled in the profiler's favor.
+pub fn Comparison.mistake(self) -> Mistake? {
+  blamed = try @suspects.max_by(suspect => (suspect.samples, suspect.caused))
+  culprit = try @suspects.max_by(suspect => suspect.caused)
+  if blamed.caused < culprit.caused { Mistake { blamed, culprit } } else { none }
+}
+
+pub fn share(part: Int, whole: Int) -> F64 {
+  require whole > 0
+
+  F64(part) / F64(whole)
+}
