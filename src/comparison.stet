@@ -25,6 +25,15 @@ pub fn Comparison.new(truth: Truth, event: Event, reading: Reading) -> Compariso
   Comparison { suspects, total_caused: truth.total(event), total_samples: reading.sample_count() }
 }
 
+// Returns the share of the exact profile that the sampled one fails to cover, from 0 to 1. That's
+// the total variation distance between them, or 1 if there are no samples to cover anything.
+pub fn Comparison.error(self) -> F64 {
+  if @total_samples == 0 { return 1.0 }
+  @suspects.sum(suspect => {
+    max(share(suspect.caused, @total_caused) - share(suspect.samples, @total_samples), 0.0)
+  })
+}
+
 // Returns those with the largest share of either profile, by address, and then all the others.
 pub fn Comparison.split_top(self, count: Size) -> (List<Suspect>, List<Suspect>) {
   var top = @suspects.sorted_by(suspect => -@prominence(suspect))

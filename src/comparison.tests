@@ -40,3 +40,11 @@ test "only a clear mistake is called one" {
   expect blamed_and_culprit([(1, 0), (9, 0)]) is none
   expect blamed_and_culprit([]) is none
 }
+
+test "the error is the share that's in the wrong place" {
+  expect compare([(30, 3), (10, 1)]).error() == 0.0
+  expect compare([(30, 1), (10, 1)]).error() == 0.25
+  expect compare([(5, 9), (5, 0), (5, 0), (5, 0)]).error() == 0.75
+  expect compare([(30, 0), (0, 4)]).error() == 1.0
+  expect compare([(30, 0)]).error() == 1.0
+}

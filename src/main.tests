@@ -58,6 +58,35 @@ test "a profile says what isn't known, and leaves no event out" with scenarios {
   })
 }
 
+test "precise capture cures skid, and a random period cures lockstep" with scenarios {
+  with_examples(() => {
+    late = report_of("late.asm -e branches --period 20")
+    expect late.has("branches 100.0% 100.0% 0.0% 0.0%")
+    expect late.has("branches no clear change better better no clear change")
+
+    lockstep = report_of("lockstep.asm -e loads --period 100 --skid 0")
+    expect lockstep.any(line => line.starts_with("loads 75.0% "))
+    expect lockstep.has("loads better no clear change better better")
+  })
+}
+
+test "no remedy is judged without samples" with scenarios {
+  with_examples(() => {
+    lines = report_of("lockstep.asm -e stores -e misses -e loads --period 1000000000")
+    for line in ["stores no events", "misses no samples", "loads unmeasured"] {
+      expect lines.count(found => found == line) == 2
+    }
+  })
+}
+
+test "a seed repeats its report" with scenarios {
+  with_examples(() => {
+    first = report_of("late.asm --method random --seed 7")
+    expect report_of("late.asm --method random --seed 7") == first
+    expect report_of("late.asm --method random --seed 8") != first
+  })
+}
+
 test "the summary gives the settings" with scenarios {
   with_examples(() => {
     expect report_of("late.asm --jitter 2 --method random --period 50")[..2] == [

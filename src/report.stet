@@ -9,8 +9,11 @@ import ./estimate
 import ./events { Event }
 import ./isa { Program }
 import ./session { Outcome, Plan }
+import ./verdict
 
 const bar_width = 10
+
+type Row = List<Text>
 
 pub data View {
   method: Method,  // The totals and profiles are those of this method's first trial.
@@ -26,6 +29,7 @@ pub fn render(program: Program, plan: Plan, outcome: Outcome, view: View) -> Tex
     if outcome.truth.total(event) > 0 { sections.push(profile(program, outcome, event, view)) }
   }
 
+  sections.push(remedies(plan, outcome))
   sections.join("\n")
 }
 
@@ -58,14 +62,14 @@ pub fn ending(stop: cpu.Stop?) -> Text {
 }
 
 fn totals(plan: Plan, outcome: Outcome, method: Method) -> Text {
-  var rows: List<List<Text>> = [
+  var rows: List<Row> = [
     ["TOTALS", "exact", "estimated", "error", "on a counter", "samples", "lost"],
   ]
   for event in plan.events {
     reading = outcome.trials(method, event)[0]
     exact = outcome.truth.total(event)
     estimated = estimate.total(reading, outcome.elapsed_cycles)
-    var row: List<Text> = [event.name, exact.with_commas(), estimated.shown()]
+    var row: Row = [event.name, exact.with_commas(), estimated.shown()]
     if estimated is :about(count) {
       row.append([
         relative_error(count, exact),
@@ -102,9 +106,9 @@ fn profile(program: Program, outcome: Outcome, event: Event, view: View) -> Text
     )
   }
 
-  var rows: List<List<Text>> = [[event.name.upper_ascii(), "exact", "", "", "sampled"]]
+  var rows: List<Row> = [[event.name.upper_ascii(), "exact", "", "", "sampled"]]
   for (label, caused, samples) in lines {
-    var row: List<Text> = [label, caused.with_commas()]
+    var row: Row = [label, caused.with_commas()]
     row.append(share_cells(caused, compared.total_caused))
     row.push(estimate.portion(reading, outcome.elapsed_cycles, samples).shown())
     if compared.total_samples > 0 { row.append(share_cells(samples, compared.total_samples)) }
@@ -132,7 +136,70 @@ fn share_cells(part: Int, whole: Int) -> List<Text> {
   [percent(part, whole), "#".repeat(width)]
 }
 
-fn percent(part: Int, whole: Int) -> Text { "{(100.0 * share(part, whole)).to_fixed(1)}%" }
+table Question | heading: Str       | before: Method | after: Method {
+  random       | "random period"    | :plain         | :random
+  precise      | "precise capture"  | :plain         | :precise
+  both         | "both"             | :plain         | :both
+  random_too   | "both vs. precise" | :precise       | :both
+}
+
+fn remedies(plan: Plan, outcome: Outcome) -> Text {
+  var error_rows: List<Row> = [labeled("MISPLACED", Method.all.map(method => "{method.name}"))]
+  var verdict_rows: List<Row> = [
+    labeled("REMEDIES", Question.all.map(question => "{question.heading}")),
+  ]
+  for event in plan.events {
+    if why_not_compared(outcome, event) is some(reason) {
+      error_rows.push([event.name, reason])
+      verdict_rows.push([event.name, reason])
+      continue
+    }
+
+    errors = Map.of(Method.all, method => (method, trial_errors(outcome, method, event)))
+    error_rows.push(labeled(event.name, Method.all.map(method => as_percent(mean(errors[method])))))
+    verdicts = Question.all.map(
+      question => verdict.of_trials(errors[question.before], errors[question.after])
+    )
+    verdict_rows.push(labeled(event.name, verdicts.map(found => "{found.wording}")))
+  }
+
+  """
+    {unicode.format_table(error_rows, [:left, :right, :right, :right, :right]).trim_end()}
+    That's the share of events that the samples failed to place, averaged over {quantity(plan.trials, "trial")}.
+
+    {unicode.format_table(verdict_rows, []).trim_end()}
+    A change is clear if it shows in more trials than luck would explain, and in at least six.
+
+    """
+}
+
+// Turns don't depend on the method or the trial, so any reading says whether the event had one.
+fn why_not_compared(outcome: Outcome, event: Event) -> Text? {
+  estimated = estimate.total(outcome.trials(:plain, event)[0], outcome.elapsed_cycles)
+  if estimated is :unmeasured { return estimated.shown() }
+  if outcome.truth.total(event) == 0 { return "no events" }
+
+  was_sampled = Method.all.any(method => {
+    outcome.trials(method, event).any(reading => not reading.samples.is_empty())
+  })
+
+  if was_sampled { none } else { "no samples" }
+}
+
+fn trial_errors(outcome: Outcome, method: Method, event: Event) -> List<F64> {
+  outcome.trials(method, event).map(reading => Comparison(outcome.truth, event, reading).error())
+}
+
+fn mean(values: [F64]) -> F64 { values.sum() / F64(values.size) }
+
+fn labeled(label: Str, take cells: Row) -> Row {
+  cells.insert(0, label)
+  cells
+}
+
+fn percent(part: Int, whole: Int) -> Text { as_percent(share(part, whole)) }
+
+fn as_percent(fraction: F64) -> Text { "{(100.0 * fraction).to_fixed(1)}%" }
 
 fn quantity(count: Int, noun: Str) -> Text {
   "{count.with_commas()} {noun}{if count == 1 { "" } else { "s" }}"
