@@ -1,0 +1,38 @@
+#!/bin/sh
+# Runs the built program, $PROGRAM, on the largest program, a long run and extreme settings.
+set -eu
+
+expect_text() {
+  grep -qF -- "$1" report || { echo "expected '$1' in:"; cat report; exit 1; }
+}
+
+# This fills the address space, and runs through it 100 times.
+awk 'BEGIN {
+  print "set r1, 100"
+  for (n = 1; n <= 65532; n++) print "at" n ": load r2, " n
+  print "sub r1, 1\njnz r1, at1\nhalt"
+}' > full.asm
+"$PROGRAM" assemble full.asm --out full.bin
+[ "$(wc -c < full.bin)" -eq 262144 ]
+"$PROGRAM" run full.bin --top 65536 > report
+expect_text "halted after 6,553,402 instructions"
+expect_text "65535: halt"
+
+# The last address doesn't wrap around to the first.
+sed 's/^halt$/nop/' full.asm > open.asm
+code=0
+"$PROGRAM" run open.asm > report 2> errors || code=$?
+[ "$code" -eq 1 ]
+expect_text "found no instruction at address 65536"
+
+# The cycles pass what 32 bits can count.
+printf 'again: div r1, 3\ndiv r1, 3\ndiv r1, 3\njump again\n' > endless.asm
+"$PROGRAM" run endless.asm --limit 240000000 --period 100000 > report
+expect_text "240,000,000 instructions and 4,380,000,000 cycles"
+
+# Each setting at the ends of its range.
+"$PROGRAM" run endless.asm --limit 10000 --period 1 --slice 1 --top 0 \
+  --skid 4294967295 --jitter 4294967295 --seed -9223372036854775808 > report
+expect_text "no samples"
+"$PROGRAM" run endless.asm --limit 10000 --period 140737488355328 --slice 140737488355328 > report
+expect_text "unmeasured"
