@@ -14,3 +14,18 @@
 5. An interrupt never lands early, or inside a locked section.
 6. I'm told that a remedy helps only if it won more trials than luck would explain.
 7. No byte program can crash the emulator.
+
+## Other rules
+- An event that had a turn, and didn't happen during it, is estimated as 0, however often it
+  happened at other times.
+- The totals and profiles come from the first trial of `--method`. An event that never happened has
+  a total, and no profile.
+- Turns are the same in every trial and method, so no remedy changes an estimated total.
+- A trial with no samples has an error of 100%, and one in which a remedy moves the error by less
+  than a percentage point is a draw.
+- Each instruction's estimate is rounded by itself, so a profile may not add up exactly to its total.
+- The same program, options and seed give the same report.
+- An instruction that faults causes no events, and the report covers what ran before it.
+- Locks don't nest: one `unlock` ends the section.
+- `jump` counts as a branch, and is never mispredicted. A store can miss, as a load can.
+- `assemble` refuses to overwrite its source.
