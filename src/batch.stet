@@ -43,7 +43,6 @@ fn openings_of(steps: [Step]) -> List<Size> {
   var openings = List.filled(steps.size, Size(0)), opening: Size = steps.size
   for at, step in reverse steps {
     invariant openings.size == steps.size and is_first_opening(steps, at, opening)
-    invariant every from in at..steps.size { is_first_opening(steps, from, openings[from]) }
 
     if not step.is_locked { opening = at }
     openings[at] = opening

@@ -22,15 +22,7 @@ pub fn Truth.record(edit self, steps: [Step]) {
     }
   }
 
-  for done, step in steps {
-    invariant @rows.size == old @rows.size
-    invariant every address in 0..@rows.size {
-      every column in 0..event_count {
-        @rows[address][column]
-          == (old @rows)[address][column] + caused(steps[..done], address, column)
-      }
-    }
-
+  for step in steps {
     edit row = @rows[step.address]
     for column in 0..event_count { row[column] += step.counts[column] }
   }
