@@ -8,7 +8,7 @@ import ./isa
 import ./profiler { Profiler }
 import ./truth { Truth }
 
-pub type TrialCount = Int where 1 <= it <= u16.max_value()
+pub type TrialCount = Int where 1 <= it <= 65_535
 
 pub data Plan {
   events: List<Event>,  // In the order that they take turns.
