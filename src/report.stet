@@ -128,7 +128,8 @@ fn listing(program: Program, suspect: Suspect) -> Text {
 }
 
 fn role(program: Program, suspect: Suspect, compared: Comparison) -> Text {
-  "`{listing(program, suspect).trim()}`, which caused {percent(suspect.caused, compared.total_caused)}"
+  caused = percent(suspect.caused, compared.total_caused)
+  "`{listing(program, suspect).trim()}`, which caused {caused}"
 }
 
 fn share_cells(part: Int, whole: Int) -> List<Text> {
@@ -163,9 +164,10 @@ fn remedies(plan: Plan, outcome: Outcome) -> Text {
     verdict_rows.push(labeled(event.name, verdicts.map(found => "{found.wording}")))
   }
 
+  trials = quantity(plan.trials, "trial")
   """
     {unicode.format_table(error_rows, [:left, :right, :right, :right, :right]).trim_end()}
-    That's the share of events that the samples failed to place, averaged over {quantity(plan.trials, "trial")}.
+    That's the share of events that the samples failed to place, averaged over {trials}.
 
     {unicode.format_table(verdict_rows, []).trim_end()}
     A change is clear if it shows in more trials than luck would explain, and in at least six.
