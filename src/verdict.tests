@@ -5,6 +5,11 @@ test of_score {
   8, 2           => :unclear
   9, 1           => :better
   1, 9           => :worse
+  503, 497       => :unclear
+  531, 469       => :unclear
+  532, 468       => :better
+  33_019, 32_516 => :unclear
+  33_020, 32_515 => :better
   65_535, 65_535 => :unclear
 }
 
