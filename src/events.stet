@@ -14,3 +14,7 @@ pub data Step {
 }
 
 pub fn Step.count(self, event: Event) -> u8 { @counts[Int(event)] }
+
+pub spec fn count_in(steps: [Step], event: Event) -> Int {
+  steps.sum(step => Int(step.count(event)))
+}

@@ -118,3 +118,29 @@ pub proof fn stays_stopped(start: Machine, program: [Instruction], count: Int, l
 
   if count < later { stays_stopped(start, program, count, later - 1) }
 }
+
+pub proof fn runs_on(start: Machine, program: [Instruction], count: Int, more: Int) {
+  require count >= 0, more >= 0
+  claim start.after(program, count).after(program, more) == start.after(program, count + more)
+
+  if more > 0 { runs_on(start, program, count, more - 1) }
+}
+
+// Each instruction leaves one step, unless it faults.
+pub proof fn one_step_each(program: [Instruction], count: Int) {
+  require count >= 0
+
+  spec reached = at_start().after(program, count)
+  claim if reached.stop is none { reached.steps.size == count }
+  claim reached.steps.size <= count
+  claim if reached.stop is not none { reached == at_start().after(program, reached.steps.size + 1) }
+
+  if count > 0 {
+    one_step_each(program, count - 1)
+    before = at_start().after(program, count - 1)
+    unfold before.advanced(program)
+    if before.stop is none and reached.stop is not none {
+      stays_stopped(at_start(), program, count, reached.steps.size + 1)
+    }
+  }
+}

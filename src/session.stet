@@ -5,6 +5,7 @@ import ./counter { Interval, Method, Reading, Sampling }
 import ./cpu { Cpu }
 import ./events { Event, Step }
 import ./isa
+import ./machine
 import ./profiler { Profiler }
 import ./truth { Truth }
 
@@ -23,7 +24,9 @@ pub type Outcome {
   pub readonly elapsed_cycles: Int,  // By the clock, which a profiler is free to read.
   pub readonly truth: Truth,
   readings: Map<(Method, Event), List<Reading>>,
+  pub readonly steps: ProofOnly<List<Step>>,  // All that the program ran.
 }
+  claim @truth.is_profile_of(@steps)
 
 // Returns a reading for each trial.
 pub fn Outcome.trials(self, method: Method, event: Event) -> [Reading] {
@@ -31,10 +34,24 @@ pub fn Outcome.trials(self, method: Method, event: Event) -> [Reading] {
 }
 
 pub fn run(program: isa.Program, plan: Plan) -> Outcome {
-  var processor = Cpu(), truth = Truth(program.size), watchers = watchers_for(plan)
+  // The program runs to its end or to the limit, and nothing else in the plan has any effect on it.
+  spec reached = machine.at_start().after(program, plan.limit else result.steps.size + 1)
+  claim result.steps == reached.steps and result.stop == reached.stop
+  claim result.stop is not none or result.steps.size == plan.limit
+
+  var processor = Cpu(), exact = Truth(program.size), watchers = watchers_for(plan)
   var steps = List<Step>(), executed = 0, elapsed_cycles = 0
   var stop: cpu.Stop? = none
+  spec var allowed = 0
   while stop is none and executed != plan.limit {
+    invariant processor.model == machine.at_start().after(program, allowed)
+    invariant stop == processor.model.stop and executed == processor.model.steps.size
+    invariant allowed >= 0
+    invariant if plan.limit is some(most) { allowed <= most }
+    invariant exact.is_profile_of(processor.model.steps)
+
+    proof machine.one_step_each(program, allowed)
+    spec earlier = processor.model.steps
     budget = if plan.limit is some(limit) {
       min(limit - executed, batch.max_steps)
     } else {
@@ -43,12 +60,21 @@ pub fn run(program: isa.Program, plan: Plan) -> Outcome {
 
     steps.clear()
     stop = processor.run(program, budget, edit steps)
+    proof machine.runs_on(machine.at_start(), program, allowed, budget)
+    spec allowed += budget
     executed += steps.size
-    truth.record(steps)
+    spec before = exact
+    exact.record(steps)
+    proof truth.stays_exact(before, earlier, steps, exact)
 
     latest = Batch(steps)
     elapsed_cycles += latest.count_before(:cycles, steps.size)
     for edit watcher in watchers { watcher.profiler.watch(latest) }
+  }
+
+  proof machine.one_step_each(program, allowed)
+  proof if stop is not none and plan.limit is some(limit) {
+    machine.stays_stopped(machine.at_start(), program, allowed, limit)
   }
 
   var readings = Map<(Method, Event), List<Reading>>()
@@ -58,7 +84,7 @@ pub fn run(program: isa.Program, plan: Plan) -> Outcome {
     }
   }
 
-  Outcome { stop, elapsed_cycles, truth, readings }
+  Outcome { stop, elapsed_cycles, truth: exact, readings, steps: proof_only(processor.model.steps) }
 }
 
 type Watcher { method: Method, profiler: Profiler }

@@ -22,9 +22,18 @@ pub fn Truth.record(edit self, steps: [Step]) {
     }
   }
 
+  claim every step in steps { step.address < @rows.size }
+
   for step in steps {
     edit row = @rows[step.address]
     for column in 0..event_count { row[column] += step.counts[column] }
+  }
+}
+
+// It has each event of these steps once, at the instruction that caused it, and nothing else.
+pub spec fn Truth.is_profile_of(self, steps: [Step]) -> Bool {
+  (every step in steps { step.address < @rows.size }) and every address in 0..@rows.size {
+    every column in 0..event_count { @rows[address][column] == caused(steps, address, column) }
   }
 }
 
@@ -37,3 +46,31 @@ spec fn caused(steps: [Step], address: Int, column: Int) -> Int {
 pub fn Truth.count(self, event: Event, address: Address) -> Int { @rows[address][Int(event)] }
 
 pub fn Truth.total(self, event: Event) -> Int { @rows.sum(row => row[Int(event)]) }
+
+pub proof fn stays_exact(before: Truth, earlier: [Step], steps: [Step], after: Truth) {
+  require before.is_profile_of(earlier) and after.rows.size == before.rows.size
+  require every step in steps { step.address < after.rows.size }
+  require every address in 0..after.rows.size {
+    every column in 0..event_count {
+      after.rows[address][column] == before.rows[address][column] + caused(steps, address, column)
+    }
+  }
+
+  claim after.is_profile_of(earlier + steps)
+}
+
+// No event is left out of a total, or is in it twice.
+pub proof fn total_is_exact(truth: Truth, steps: [Step], event: Event) {
+  require truth.is_profile_of(steps)
+  claim truth.total(event) == events.count_in(steps, event)
+
+  rows_add_up(truth, steps, event, truth.rows.size)
+}
+
+proof fn rows_add_up(truth: Truth, steps: [Step], event: Event, end: Int) {
+  require truth.is_profile_of(steps) and 0 <= end <= truth.rows.size
+  claim truth.rows[..end].sum(row => row[Int(event)])
+    == steps.sum(step => if step.address < end { Int(step.count(event)) } else { 0 })
+
+  if end > 0 { rows_add_up(truth, steps, event, end - 1) }
+}
