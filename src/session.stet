@@ -3,7 +3,7 @@
 import ./batch { Batch }
 import ./counter { Interval, Method, Reading, Sampling }
 import ./cpu { Cpu }
-import ./events { Event, Step }
+import ./events { Event, Step, count_in }
 import ./isa
 import ./machine
 import ./profiler { Profiler }
@@ -27,6 +27,7 @@ pub type Outcome {
   pub readonly steps: ProofOnly<List<Step>>,  // All that the program ran.
 }
   claim @truth.is_profile_of(@steps)
+  claim @elapsed_cycles == count_in(@steps, :cycles)
 
 // Returns a reading for each trial.
 pub fn Outcome.trials(self, method: Method, event: Event) -> [Reading] {
@@ -48,6 +49,7 @@ pub fn run(program: isa.Program, plan: Plan) -> Outcome {
     invariant stop == processor.model.stop and executed == processor.model.steps.size
     invariant allowed >= 0
     invariant if plan.limit is some(most) { allowed <= most }
+    invariant elapsed_cycles == count_in(processor.model.steps, :cycles)
     invariant exact.is_profile_of(processor.model.steps)
 
     proof machine.one_step_each(program, allowed)
