@@ -2,7 +2,8 @@
 
 import random
 import ./batch { Batch }
-import ./events { Event, event_count }
+import ./events { Event, count_in, event_count }
+import ./history { History, Sample, Setup }
 import ./isa { Address }
 
 // The processor's counters and its timer are 48 bits wide.
@@ -24,6 +25,10 @@ pub data Sampling {
   trial: u32 = 0,  // Each trial draws its own numbers from the seed.
 }
 
+pub spec fn Sampling.setup(self, event: Event) -> Setup {
+  Setup { event, method: @method, period: @period, skid: @skid, jitter: @jitter }
+}
+
 // All that a counter reveals.
 pub data Reading {
   cycles_on: Int = 0,  // How long the event was on a counter.
@@ -38,16 +43,102 @@ pub fn Reading.sample_count(self) -> Int { @samples.values().sum() }
 pub type Counter {
   pub readonly event: Event,
   pub readonly reading: Reading = Reading {},
-  sampling: Sampling,
+  pub readonly sampling: Sampling,
   until_overflow: Int,
   interrupt_due: Size? = none,  // A step, counted from the start of the current batch.
 
   // These are separate so that precise capture, which draws no delays, sees the same overflows.
   periods: random.Rng,
   delays: random.Rng,
+
+  pub readonly past: ProofOnly<History> = proof_only(History {}),
+  place: ProofOnly<Place> = proof_only(Place {}),
+}
+  claim @reading.cycles_on == count_in(@past.watched, :cycles)
+  claim @reading.counted == count_in(@past.watched, @event)
+  claim @past.has_periods(@sampling.setup(@event))
+  claim @past.has_fair_samples(@sampling.setup(@event))
+  claim @past.is_tallied_in(@reading)
+  claim @past.samples.size + @reading.lost + Int(@interrupt_due is not none) == @past.overflows.size
+  claim if @interrupt_due is some(due) { @place.is_pending(@past, @sampling.setup(@event), due) }
+
+// Ties the current batch and the pending interrupt to the history.
+spec data Place {
+  end: Int = 0,  // Where in the batch the watched steps end.
+  overflow: Int = 0,
+  cause: Int = 0,
+}
+
+spec fn Place.position(self, past: History, step: Int) -> Int { past.watched.size - @end + step }
+
+spec fn Place.is_pending(self, past: History, setup: Setup, due: Int) -> Bool {
+  0 <= @overflow < past.overflows.size
+    and (every sample in past.samples { sample.overflow < @overflow })
+    and history.is_cause(past.watched, setup.event, past.overflows[@overflow], @cause)
+    and setup.method is :plain | :random
+    and @cause + setup.skid <= @position(past, due)
+    and history.are_locked(past.watched, @cause + setup.skid + setup.jitter, @position(past, due))
+}
+
+// From this step of the batch on, the watched steps are the batch's.
+spec fn Counter.mirrors(self, batch: Batch, first: Int) -> Bool {
+  0 <= @place.end <= batch.steps.size and every at in first..@place.end {
+    0 <= at
+      and 0 <= @place.position(@past, at)
+      and @past.watched[@place.position(@past, at)] == batch.steps[at]
+  }
+}
+
+// No overflow has been skipped.
+pub spec fn Counter.is_caught_up(self) -> Bool {
+  @until_overflow >= 1
+    and @past.last_overflow() <= @reading.counted
+    and @sampling.setup(@event).may_follow(@past.overflows, @reading.counted + @until_overflow)
+}
+
+// It can go on from this step, since any interrupt that's pending hasn't landed before it.
+pub spec fn Counter.is_at(self, batch: Batch, step: Int) -> Bool {
+  due = @interrupt_due else return true
+  @place.end == step and @mirrors(batch, due) and history.are_locked(batch.steps, due, step)
+}
+
+pub spec fn Counter.is_between_batches(self) -> Bool { @is_stopped() or @place.end == 0 }
+
+pub spec fn Counter.is_stopped(self) -> Bool { @interrupt_due is none }
+
+pub spec fn Counter.is_like(self, other: Counter) -> Bool {
+  @event == other.event and @sampling == other.sampling
+}
+
+proof fn locks_are_mirrored(counter: Counter, batch: Batch, from: Int, to: Int) {
+  require counter.mirrors(batch, from) and to <= counter.place.end
+  require history.are_locked(batch.steps, from, to)
+
+  spec offset = counter.place.position(counter.past, 0)
+  claim history.are_locked(counter.past.watched, offset + from, offset + to)
+
+  prove every at in offset + from..offset + to {
+    0 <= at < counter.past.watched.size and counter.past.watched[at].is_locked
+  } by {
+    prove batch.steps[at - offset].is_locked
+  }
+}
+
+pub proof fn reading_is_explained(counter: Counter) {
+  require counter.is_caught_up() and counter.is_stopped()
+  claim history.is_reading_of(
+    counter.reading,
+    counter.sampling.setup(counter.event),
+    counter.past.watched,
+  )
+
+  prove counter.past.explains(counter.reading, counter.sampling.setup(counter.event))
 }
 
 pub fn Counter.new(event: Event, sampling: Sampling) -> Counter {
+  claim result.event == event and result.sampling == sampling and result.past.watched == []
+  claim result.is_caught_up() and result.is_stopped()
+
   stream = 2 * (Int(sampling.trial) * event_count + Int(event))
   var periods = random.stream(sampling.seed, stream)
 
@@ -64,14 +155,41 @@ pub fn Counter.new(event: Event, sampling: Sampling) -> Counter {
 
 // Counts the steps in from..to.
 pub fn Counter.watch(edit self, batch: Batch, from: Size, to: Size) {
+  proved require from <= to <= batch.steps.size and @is_caught_up() and @is_at(batch, from)
+
+  claim @past.watched == old @past.watched + batch.steps[from..to]
+  claim @is_like(old self) and @is_caught_up() and @is_at(batch, to)
+
   start = batch.count_before(@event, from)
   end = batch.count_before(@event, to)
+  spec uncounted = start - @reading.counted
+  spec earlier = @past.watched
+  proof history.stays_fair(@past, @sampling.setup(@event), batch.steps[from..to])
+  proof if @interrupt_due is not none {
+    history.stays_cause(
+      earlier,
+      @event,
+      @past.overflows[@place.overflow],
+      @place.cause,
+      batch.steps[from..to],
+    )
+  }
+
   @reading.counted += end - start
   @reading.cycles_on += batch.count_before(:cycles, to) - batch.count_before(:cycles, from)
+  @past = proof_only(History { ..@past, watched: @past.watched + batch.steps[from..to] })
+  @place = proof_only(Place { ..@place, end: to })
 
   var next_overflow = start + @until_overflow
   while next_overflow <= end {
-    @overflow(batch, batch.cause_of(@event, next_overflow))
+    invariant @is_like(old self) and @past.watched == earlier + batch.steps[from..to]
+    invariant @place.end == to and @mirrors(batch, @interrupt_due else to)
+    invariant next_overflow > start and @past.last_overflow() <= end - uncounted
+    invariant @sampling.setup(@event).may_follow(@past.overflows, next_overflow - uncounted)
+
+    cause = batch.cause_of(@event, next_overflow)
+    proof history.cause_in_stretch(earlier, batch.steps, from, to, @event, next_overflow, cause)
+    @overflow(batch, cause, proof_only(next_overflow - uncounted))
     next_overflow += @next_period()
   }
 
@@ -81,26 +199,58 @@ pub fn Counter.watch(edit self, batch: Batch, from: Size, to: Size) {
 
 // Call this after watching a batch's last step, to carry a pending interrupt into the next batch.
 pub fn Counter.end_batch(edit self, batch: Batch) {
+  proved require @is_at(batch, batch.steps.size) and @is_caught_up()
+
+  claim @is_like(old self) and @past == old @past and @is_caught_up() and @is_between_batches()
+
+  proof if @interrupt_due is some(due) { locks_are_mirrored(self, batch, due, batch.steps.size) }
   @interrupt_due = @interrupt_due.map(due => batch.landing(due) - batch.steps.size)
+  @place = proof_only(Place { ..@place, end: 0 })
 }
 
 // Ends the event's turn. An interrupt that's still on its way never arrives.
 pub fn Counter.stop(edit self) {
+  claim @is_like(old self) and @past == old @past and @is_stopped()
+  claim @is_caught_up() == (old self).is_caught_up()
+
   if @interrupt_due.take() is not none { @reading.lost += 1 }
 }
 
 fn Counter.next_period(edit self) -> Int {
+  spec setup = (old @sampling).setup(old @event)
+  claim 1 <= setup.shortest_period() <= result <= setup.longest_period()
+
   period = @sampling.period
   if not @sampling.method.is_random { return period }
   @periods.between(period - period / 2, period + period / 2)
 }
 
-fn Counter.overflow(edit self, batch: Batch, cause: Size) {
+// The step `cause` of the batch caused the nth event that this has counted.
+fn Counter.overflow(edit self, batch: Batch, cause: Size, nth: ProofOnly<Int>) {
+  proved require @mirrors(batch, @interrupt_due else cause) and @mirrors(batch, cause)
+  proved require @sampling.setup(@event).may_follow(@past.overflows, nth)
+  proved require history.is_cause(@past.watched, @event, nth, @place.position(@past, cause))
+
+  claim @past.watched == old @past.watched and @past.overflows == old @past.overflows + [nth]
+  claim @place.end == old @place.end and @mirrors(batch, @interrupt_due else cause)
+
   @deliver_before(batch, cause)
+  spec overflow = @past.overflows.size
+  spec at = @place.position(@past, cause)
+  proof history.overflowed(@past, @sampling.setup(@event), nth)
+  @past = proof_only(History { ..@past, overflows: @past.overflows + [nth] })
   if @sampling.method.is_precise {
-    @reading.samples.increment(batch.steps[cause].address)
+    address = batch.steps[cause].address
+    take_sample(
+      edit @reading,
+      edit @past,
+      address,
+      proof_only(Sample { overflow, cause: at, landing: at, address }),
+      proof_only(@sampling.setup(@event)),
+    )
   } else if @interrupt_due is none {
     @interrupt_due = cause + @sampling.skid + @delays.between(0, @sampling.jitter)
+    @place = proof_only(Place { ..@place, overflow, cause: at })
   } else {
     @reading.lost += 1  // A counter can have only one interrupt pending.
   }
@@ -108,10 +258,51 @@ fn Counter.overflow(edit self, batch: Batch, cause: Size) {
 
 // Takes the pending interrupt's sample, if it lands before this step.
 fn Counter.deliver_before(edit self, batch: Batch, step: Size) {
+  proved require step <= @place.end and @mirrors(batch, @interrupt_due else step)
+
+  claim @past.watched == old @past.watched and @past.overflows == old @past.overflows
+  claim @place == old @place
+  claim if @interrupt_due is some(due) {
+    due == old @interrupt_due and history.are_locked(batch.steps, due, step)
+  }
+
   due = @interrupt_due else return
   landing = batch.landing(due)
   if landing >= step { return }
 
-  @reading.samples.increment(batch.steps[landing].address)
+  proof locks_are_mirrored(self, batch, due, landing)
+  address = batch.steps[landing].address
+  spec sample = Sample {
+    overflow: @place.overflow,
+    cause: @place.cause,
+    landing: @place.position(@past, landing),
+    address,
+  }
+
+  take_sample(
+    edit @reading,
+    edit @past,
+    address,
+    proof_only(sample),
+    proof_only(@sampling.setup(@event)),
+  )
   @interrupt_due = none
+}
+
+fn take_sample(
+  edit reading: Reading,
+  edit past: ProofOnly<History>,
+  address: Address,
+  sample: ProofOnly<Sample>,
+  setup: ProofOnly<Setup>,
+) {
+  proved require past.is_tallied_in(reading) and past.has_fair_samples(setup)
+  proved require sample.address == address and past.is_fair(sample, setup)
+  proved require every earlier in past.samples { earlier.overflow < sample.overflow }
+
+  claim past == History { ..old past, samples: old past.samples + [sample] }
+  claim past.is_tallied_in(reading) and past.has_fair_samples(setup)
+
+  reading.samples.get_or_insert(address, 0) += 1
+  past = proof_only(History { ..past, samples: past.samples + [sample] })
 }
