@@ -2,7 +2,7 @@
 
 import random
 import ./batch { Batch }
-import ./events { Event, count_in, event_count }
+import ./events { Event, Step, count_in, event_count }
 import ./history { History, Sample, Setup }
 import ./isa { Address }
 
@@ -110,6 +110,11 @@ pub spec fn Counter.is_like(self, other: Counter) -> Bool {
   @event == other.event and @sampling == other.sampling
 }
 
+// It's the earlier counter, once that has watched these steps too.
+pub spec fn Counter.continues(self, earlier: Counter, steps: [Step]) -> Bool {
+  @is_like(earlier) and @is_caught_up() and @past.watched == earlier.past.watched + steps
+}
+
 proof fn locks_are_mirrored(counter: Counter, batch: Batch, from: Int, to: Int) {
   require counter.mirrors(batch, from) and to <= counter.place.end
   require history.are_locked(batch.steps, from, to)
@@ -157,8 +162,7 @@ pub fn Counter.new(event: Event, sampling: Sampling) -> Counter {
 pub fn Counter.watch(edit self, batch: Batch, from: Size, to: Size) {
   proved require from <= to <= batch.steps.size and @is_caught_up() and @is_at(batch, from)
 
-  claim @past.watched == old @past.watched + batch.steps[from..to]
-  claim @is_like(old self) and @is_caught_up() and @is_at(batch, to)
+  claim @continues(old self, batch.steps[from..to]) and @is_at(batch, to)
 
   start = batch.count_before(@event, from)
   end = batch.count_before(@event, to)
@@ -201,7 +205,7 @@ pub fn Counter.watch(edit self, batch: Batch, from: Size, to: Size) {
 pub fn Counter.end_batch(edit self, batch: Batch) {
   proved require @is_at(batch, batch.steps.size) and @is_caught_up()
 
-  claim @is_like(old self) and @past == old @past and @is_caught_up() and @is_between_batches()
+  claim @continues(old self, []) and @is_between_batches()
 
   proof if @interrupt_due is some(due) { locks_are_mirrored(self, batch, due, batch.steps.size) }
   @interrupt_due = @interrupt_due.map(due => batch.landing(due) - batch.steps.size)

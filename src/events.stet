@@ -6,6 +6,11 @@ pub type Event = cycles | instructions | loads | stores | misses | branches | mi
 
 pub const event_count = 7
 
+pub type EventChoice = List<Event>
+  where every later in 0..it.size {
+    every earlier in 0..later { it[earlier] != it[later] }
+  }, "names an event twice"
+
 // One execution of one instruction.
 pub data Step {
   address: isa.Address,

@@ -3,7 +3,7 @@ import io
 import system
 import ./assembly
 import ./counter { Interval, Method, Sampling }
-import ./events { Event }
+import ./events { Event, EventChoice }
 import ./isa
 import ./report
 import ./session
@@ -29,8 +29,6 @@ data RunOptions {
 data AssembleOptions {
   out: cli.File,  // where to save the bytes
 }
-
-type EventChoice = List<Event> where Set.of(it).size == it.size, "names an event twice"
 
 Command is cli.Cli
 RunOptions is cli.Cli { events as "-e --event", method as "--method" }

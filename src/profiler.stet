@@ -1,8 +1,12 @@
 // Shares the processor's two counters among any number of event types.
 
+part proofs/profiler
+
 import ./batch { Batch }
 import ./counter { Counter, Interval, Reading, Sampling }
-import ./events { Event }
+import ./events { Event, EventChoice, Step, count_in }
+import ./history
+import ./turns { Schedule }
 
 pub const counter_count = 2
 
@@ -11,37 +15,66 @@ pub type Profiler {
   waiting: Deque<Counter>,
   slice_cycles: Interval,
   until_tick: Int,  // In cycles. It's 0 while a tick is waiting for a locked section to end.
+
+  pub readonly task: ProofOnly<Task>,
+  pub readonly seen: ProofOnly<List<Step>> = proof_only([]),
 }
   claim @counting.size <= 2
-  claim @until_tick >= 0
-  claim every counter in @counting { counter.is_caught_up() and counter.is_between_batches() }
-  claim every counter in @waiting { counter.is_caught_up() and counter.is_stopped() }
+  claim @slice_cycles == @task.schedule.slice_cycles
+  claim @until_tick == max(@slice_cycles - @task.schedule.after(@seen).since_tick, 0)
+  claim @task.is_followed(@counting.items(), @waiting.items(), @seen)
+  claim every counter in @counting { counter.is_between_batches() }
 
-pub fn Profiler.new(chosen: [Event], slice_cycles: Interval, sampling: Sampling) -> Profiler {
+// What a profiler was asked to do.
+pub spec data Task { schedule: Schedule, sampling: Sampling }
+
+// The reading comes from the steps that ran during the event's turns, and from no others.
+pub spec fn Task.gives(self, reading: Reading, event: Event, steps: [Step]) -> Bool {
+  history.is_reading_of(reading, @sampling.setup(event), @schedule.watched(event, steps))
+}
+
+pub fn Profiler.new(chosen: EventChoice, slice_cycles: Interval, sampling: Sampling) -> Profiler {
+  spec task = Task { schedule: Schedule { chosen, slice_cycles }, sampling }
+  claim result.task == task and result.seen == []
+
   var counting = Deque<Counter>(), waiting = Deque<Counter>()
-  for event in chosen {
+  for done, event in chosen {
+    invariant counting.size == min(done, 2) and waiting.size == done - counting.size
+    invariant every at, counter in counting.items() {
+      task.is_kept_by(counter, chosen[at], []) and counter.is_stopped()
+    }
+
+    invariant every at, counter in waiting.items() {
+      task.is_kept_by(counter, chosen[at + 2], []) and counter.is_stopped()
+    }
+
     edit queue = if counting.size < counter_count { counting } else { waiting }
     queue.push_back(Counter(event, sampling))
   }
 
-  Profiler { counting, waiting, slice_cycles, until_tick: slice_cycles }
+  Profiler { counting, waiting, slice_cycles, until_tick: slice_cycles, task: proof_only(task) }
 }
 
 pub fn Profiler.watch(edit self, batch: Batch) {
+  claim @task == old @task and @seen == old @seen + batch.steps
+
   var from: Size = 0
   while from < batch.steps.size {
-    invariant from <= batch.steps.size and @until_tick >= 0
+    invariant from <= batch.steps.size and @seen == old @seen + batch.steps[..from]
+    invariant @until_tick == max(@slice_cycles - @task.schedule.after(@seen).since_tick, 0)
     invariant @until_tick > 0 or from == 0 or from == batch.steps.size
-    invariant every counter in @counting { counter.is_caught_up() and counter.is_at(batch, from) }
-    invariant every counter in @waiting { counter.is_caught_up() and counter.is_stopped() }
+    invariant @task.is_followed(@counting.items(), @waiting.items(), @seen)
+    invariant every counter in @counting { counter.is_at(batch, from) }
 
     // The timer is an interrupt too, so it can't land in a locked section.
     tick_cycle = batch.count_before(:cycles, from) + @until_tick
     due = batch.cause_of(:cycles, tick_cycle)
     tick = batch.landing(due)
     to = min(tick + 1, batch.steps.size)
-    proof if due < from { events.count_splits(batch.steps, :cycles, due + 1, from) }
+    proof tick_is_found(@task.schedule, @seen, batch.steps, from, due, tick)
+    spec (was_counting, was_waiting) = (@counting.items(), @waiting.items())
     watch_stretch(edit @counting, batch, from, to)
+    spec watching = @counting.items()
 
     if tick < to {
       rotate(edit @counting, edit @waiting)
@@ -50,6 +83,18 @@ pub fn Profiler.watch(edit self, batch: Batch) {
       @until_tick = max(tick_cycle - batch.count_before(:cycles, to), 0)
     }
 
+    proof stays_followed(
+      @task,
+      @seen,
+      batch.steps[from..to],
+      was_counting,
+      was_waiting,
+      watching,
+      tick < to,
+      @counting.items(),
+      @waiting.items(),
+    )
+    @seen = proof_only(@seen + batch.steps[from..to])
     from = to
   }
 
@@ -60,13 +105,20 @@ fn watch_stretch(edit counting: Deque<Counter>, batch: Batch, from: Size, to: Si
   proved require from <= to <= batch.steps.size
   proved require every counter in counting { counter.is_caught_up() and counter.is_at(batch, from) }
 
-  claim counting.size == old counting.size
-  claim every counter in counting { counter.is_caught_up() and counter.is_at(batch, to) }
+  spec before = old counting.items()
+  claim counting.size == before.size
+  claim every at, counter in counting.items() {
+    counter.continues(before[at], batch.steps[from..to]) and counter.is_at(batch, to)
+  }
 
   for next in 0..counting.size {
-    invariant counting.size == old counting.size
+    invariant counting.size == before.size
     invariant every at, counter in counting.items() {
-      counter.is_caught_up() and counter.is_at(batch, if at < next { to } else { from })
+      if at < next {
+        counter.continues(before[at], batch.steps[from..to]) and counter.is_at(batch, to)
+      } else {
+        identical(counter, before[at])
+      }
     }
 
     counting[next].watch(batch, from, to)
@@ -78,18 +130,20 @@ fn end_batch(edit counting: Deque<Counter>, batch: Batch) {
     counter.is_caught_up() and counter.is_at(batch, batch.steps.size)
   }
 
-  claim counting.size == old counting.size
-  claim every counter in counting { counter.is_caught_up() and counter.is_between_batches() }
+  spec before = old counting.items()
+  claim counting.size == before.size
+  claim every at, counter in counting.items() {
+    counter.continues(before[at], []) and counter.is_between_batches()
+  }
 
   for next in 0..counting.size {
-    invariant counting.size == old counting.size
+    invariant counting.size == before.size
     invariant every at, counter in counting.items() {
-      counter.is_caught_up()
-        and if at < next {
-          counter.is_between_batches()
-        } else {
-          counter.is_at(batch, batch.steps.size)
-        }
+      if at < next {
+        counter.continues(before[at], []) and counter.is_between_batches()
+      } else {
+        identical(counter, before[at])
+      }
     }
 
     counting[next].end_batch(batch)
@@ -98,6 +152,10 @@ fn end_batch(edit counting: Deque<Counter>, batch: Batch) {
 
 // The event that's been counted longest gives its counter to the one that's waited longest.
 fn rotate(edit counting: Deque<Counter>, edit waiting: Deque<Counter>) {
+  proved require every counter in counting { counter.is_caught_up() }
+
+  claim is_rotation(old counting.items(), old waiting.items(), counting.items(), waiting.items())
+
   incoming = waiting.pop_front() else return
   var outgoing = counting.pop_front() else panic("an event only waits if the counters are busy")
   outgoing.stop()
@@ -107,12 +165,19 @@ fn rotate(edit counting: Deque<Counter>, edit waiting: Deque<Counter>) {
 
 // Returns a reading for each event that was chosen.
 pub fn Profiler.finish(take self) -> Map<Event, Reading> {
-  var readings = Map<Event, Reading>()
-  for edit counter in @counting {
+  claim every event, reading in result { @task.gives(reading, event, @seen) }
+
+  spec (task, seen) = (@task, @seen)
+  Profiler { counting, waiting, .. } = take self
+  var counters = counting.into_list() + waiting.into_list(), readings = Map<Event, Reading>()
+  for at, edit counter in counters {
+    invariant every left in counters[at..] { task.is_kept_by(left, left.event, seen) }
+    invariant every event, reading in readings { task.gives(reading, event, seen) }
+
     counter.stop()
+    proof gives_its_reading(task, counter, seen)
     readings[counter.event] = counter.reading
   }
 
-  for counter in @waiting { readings[counter.event] = counter.reading }
   readings
 }

@@ -3,7 +3,7 @@
 import ./batch { Batch }
 import ./counter { Interval, Method, Reading, Sampling }
 import ./cpu { Cpu }
-import ./events { Event, Step, count_in }
+import ./events { Event, EventChoice, Step, count_in }
 import ./isa
 import ./machine
 import ./profiler { Profiler }
@@ -12,7 +12,7 @@ import ./truth { Truth }
 pub type TrialCount = Int where 1 <= it <= 65_535
 
 pub data Plan {
-  events: List<Event>,  // In the order that they take turns.
+  events: EventChoice,  // In the order that they take turns.
   slice_cycles: Interval,
   sampling: Sampling,  // Each trial tries this with every method.
   trials: TrialCount = 1,
