@@ -20,6 +20,11 @@ pub data Step {
 
 pub fn Step.count(self, event: Event) -> u8 { @counts[Int(event)] }
 
+// It took some time, and no event happened more than once a cycle.
+pub spec fn Step.is_possible(self) -> Bool {
+  @count(:cycles) >= 1 and every event: Event { @count(event) <= @count(:cycles) }
+}
+
 pub spec fn count_in(steps: [Step], event: Event) -> Int {
   steps.sum(step => Int(step.count(event)))
 }

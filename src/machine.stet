@@ -144,3 +144,12 @@ pub proof fn one_step_each(program: [Instruction], count: Int) {
     }
   }
 }
+
+pub proof fn steps_are_possible(program: [Instruction], count: Int) {
+  claim every step in at_start().after(program, count).steps { step.is_possible() }
+
+  if count > 0 {
+    steps_are_possible(program, count - 1)
+    unfold at_start().after(program, count - 1).advanced(program)
+  }
+}

@@ -4,10 +4,12 @@ import ./batch { Batch }
 import ./counter { Interval, Method, Reading, Sampling }
 import ./cpu { Cpu }
 import ./events { Event, EventChoice, Step, count_in }
+import ./history
 import ./isa
 import ./machine
-import ./profiler { Profiler }
+import ./profiler { Profiler, Task }
 import ./truth { Truth }
+import ./turns { Schedule }
 
 pub type TrialCount = Int where 1 <= it <= 65_535
 
@@ -19,18 +21,50 @@ pub data Plan {
   limit: Size? = none,  // The most instructions to run.
 }
 
+spec fn Plan.schedule(self) -> Schedule {
+  Schedule { chosen: @events, slice_cycles: @slice_cycles }
+}
+
+// The reading is what this method can make of the steps that ran during the event's turns.
+spec fn Plan.gives(self, reading: Reading, method: Method, event: Event, steps: [Step]) -> Bool {
+  setup = Sampling { ..@sampling, method }.setup(event)
+  history.is_reading_of(reading, setup, @schedule().watched(event, steps))
+}
+
+type Readings = Map<(Method, Event), List<Reading>>
+
+spec fn Plan.gives_all(self, readings: Readings, steps: [Step]) -> Bool {
+  every (method, event), trials in readings {
+    every reading in trials { @gives(reading, method, event, steps) }
+  }
+}
+
 pub type Outcome {
   pub readonly stop: cpu.Stop?,      // It's none if the program reached the plan's limit.
   pub readonly elapsed_cycles: Int,  // By the clock, which a profiler is free to read.
   pub readonly truth: Truth,
-  readings: Map<(Method, Event), List<Reading>>,
+  readings: Readings,
+  pub readonly plan: ProofOnly<Plan>,
   pub readonly steps: ProofOnly<List<Step>>,  // All that the program ran.
 }
   claim @truth.is_profile_of(@steps)
   claim @elapsed_cycles == count_in(@steps, :cycles)
+  claim every step in @steps { step.is_possible() }
+  claim @plan.gives_all(@readings, @steps)
+
+pub spec fn Outcome.had_a_turn(self, event: Event) -> Bool {
+  @plan.schedule().gave_a_turn(event, @steps)
+}
 
 // Returns a reading for each trial.
 pub fn Outcome.trials(self, method: Method, event: Event) -> [Reading] {
+  claim every reading in result {
+    @plan.gives(reading, method, event, @steps)
+      and 0 <= reading.counted <= reading.cycles_on <= @elapsed_cycles
+      and (reading.cycles_on > 0) == @had_a_turn(event)
+  }
+
+  proof turns.turns_take_time(@plan.schedule(), event, @steps)
   @readings[(method, event)]
 }
 
@@ -39,6 +73,7 @@ pub fn run(program: isa.Program, plan: Plan) -> Outcome {
   spec reached = machine.at_start().after(program, plan.limit else result.steps.size + 1)
   claim result.steps == reached.steps and result.stop == reached.stop
   claim result.stop is not none or result.steps.size == plan.limit
+  claim result.plan == plan
 
   var processor = Cpu(), exact = Truth(program.size), watchers = watchers_for(plan)
   var steps = List<Step>(), executed = 0, elapsed_cycles = 0
@@ -51,6 +86,7 @@ pub fn run(program: isa.Program, plan: Plan) -> Outcome {
     invariant if plan.limit is some(most) { allowed <= most }
     invariant elapsed_cycles == count_in(processor.model.steps, :cycles)
     invariant exact.is_profile_of(processor.model.steps)
+    invariant every watcher in watchers { watcher.has_watched(plan, processor.model.steps) }
 
     proof machine.one_step_each(program, allowed)
     spec earlier = processor.model.steps
@@ -71,7 +107,13 @@ pub fn run(program: isa.Program, plan: Plan) -> Outcome {
 
     latest = Batch(steps)
     elapsed_cycles += latest.count_before(:cycles, steps.size)
-    for edit watcher in watchers { watcher.profiler.watch(latest) }
+    for next, edit watcher in watchers {
+      invariant every at, other in watchers {
+        other.has_watched(plan, if at < next { earlier + steps } else { earlier })
+      }
+
+      watcher.profiler.watch(latest)
+    }
   }
 
   proof machine.one_step_each(program, allowed)
@@ -79,21 +121,53 @@ pub fn run(program: isa.Program, plan: Plan) -> Outcome {
     machine.stays_stopped(machine.at_start(), program, allowed, limit)
   }
 
-  var readings = Map<(Method, Event), List<Reading>>()
-  for Watcher { method, profiler } in take watchers {
-    for event, reading in profiler.finish() {
-      readings.get_or_insert((method, event), []).push(reading)
-    }
+  proof machine.steps_are_possible(program, allowed)
+  Outcome {
+    stop,
+    elapsed_cycles,
+    truth: exact,
+    readings: readings_of(watchers, proof_only(plan), proof_only(processor.model.steps)),
+    plan: proof_only(plan),
+    steps: proof_only(processor.model.steps),
   }
-
-  Outcome { stop, elapsed_cycles, truth: exact, readings, steps: proof_only(processor.model.steps) }
 }
 
 type Watcher { method: Method, profiler: Profiler }
 
+spec fn Watcher.has_watched(self, plan: Plan, steps: [Step]) -> Bool {
+  sampling = Sampling { ..plan.sampling, method: @method, trial: @profiler.task.sampling.trial }
+  @profiler.task == Task { schedule: plan.schedule(), sampling } and @profiler.seen == steps
+}
+
 fn watchers_for(plan: Plan) -> List<Watcher> {
+  claim every watcher in result { watcher.has_watched(plan, []) }
+
   Method.all.flat_map(method => List.filled_by(plan.trials, trial => {
     sampling = Sampling { ..plan.sampling, method, trial: u32(trial) }
     Watcher { method, profiler: Profiler(plan.events, plan.slice_cycles, sampling) }
   }))
+}
+
+fn readings_of(
+  take watchers: List<Watcher>,
+  plan: ProofOnly<Plan>,
+  steps: ProofOnly<List<Step>>,
+) -> Readings {
+  proved require every watcher in watchers { watcher.has_watched(plan, steps) }
+
+  claim plan.gives_all(result, steps)
+
+  var readings = Readings()
+  for Watcher { method, profiler } in take watchers {
+    invariant plan.gives_all(readings, steps)
+
+    for event, reading in profiler.finish() {
+      invariant plan.gives_all(readings, steps)
+
+      prove plan.gives(reading, method, event, steps)
+      readings.get_or_insert((method, event), []).push(reading)
+    }
+  }
+
+  readings
 }

@@ -62,3 +62,29 @@ test "a limit stops the run after exactly that many instructions" {
   expect outcome.truth.total(:instructions) == min(limit, 2102)
   expect (outcome.stop is none) == (limit < 2102)
 }
+
+// The sign test takes each trial to be a separate toss, and pairs trials by their position.
+test "each trial has its own reading, from its own random numbers" {
+  program = assembly.assemble(source)
+  sampling = Sampling { period: 23, skid: 1, jitter: 2, seed: 5 }
+  plan = Plan { events: [:cycles, :loads, :branches], slice_cycles: 500, sampling, trials: 4 }
+  outcome = run(program, plan)
+
+  var processor = Cpu(), steps = List<Step>()
+  expect processor.run(program, 3000, edit steps) == :halted
+
+  for method in Method.all {
+    alone = List.filled_by(4, trial => {
+      var watcher = Profiler(plan.events, 500, Sampling { ..sampling, method, trial: u32(trial) })
+      for some_steps in steps.chunks(100) { watcher.watch(Batch(some_steps)) }
+      watcher.finish()
+    })
+
+    for event in plan.events {
+      expect outcome.trials(method, event) == alone.map(readings => readings[event])
+    }
+  }
+
+  random_trials = outcome.trials(:both, :cycles)
+  expect random_trials.all(reading => random_trials.count(other => other == reading) == 1)
+}

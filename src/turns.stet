@@ -33,6 +33,21 @@ pub spec fn Schedule.watched(self, event: Event, steps: [Step]) -> [Step] {
   @watched(event, earlier) + if @after(earlier).is_counting(event) { [step] } else { [] }
 }
 
+// At least one instruction ran while this event was on a counter.
+pub spec fn Schedule.gave_a_turn(self, event: Event, steps: [Step]) -> Bool {
+  @watched(event, steps).size > 0
+}
+
+pub proof fn turns_take_time(schedule: Schedule, event: Event, steps: [Step]) {
+  require every step in steps { step.is_possible() }
+
+  spec watched = schedule.watched(event, steps)
+  claim (count_in(watched, :cycles) > 0) == schedule.gave_a_turn(event, steps)
+  claim 0 <= count_in(watched, event) <= count_in(watched, :cycles) <= count_in(steps, :cycles)
+
+  if steps.size > 0 { turns_take_time(schedule, event, steps[..steps.size - 1]) }
+}
+
 // Whether the timer goes off at this step of a stretch, if it hasn't before.
 pub spec fn Schedule.is_tick(self, earlier: [Step], stretch: [Step], at: Int) -> Bool {
   require 0 <= at < stretch.size
