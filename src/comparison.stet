@@ -7,6 +7,12 @@ import ./truth { Truth }
 
 pub data Suspect { address: Address, caused: Int, samples: Int }
 
+pub spec fn Suspect.is_from(self, truth: Truth, event: Event, reading: Reading) -> Bool {
+  @address < truth.rows.size
+    and @caused == truth.rows[@address][Int(event)]
+    and @samples == (reading.samples.get(@address) else 0)
+}
+
 pub data Comparison {
   suspects: List<Suspect>,  // Each instruction that caused the event or was blamed, by address.
   total_caused: Int,
@@ -14,12 +20,20 @@ pub data Comparison {
 }
 
 pub fn Comparison.new(truth: Truth, event: Event, reading: Reading) -> Comparison {
+  claim every suspect in result.suspects { suspect.is_from(truth, event, reading) }
+  claim result.suspects.sum(suspect => suspect.caused) == result.total_caused == truth.total(event)
+  claim result.total_samples == reading.samples.values().sum()
+
   var suspects = List<Suspect>()
   for at in 0..truth.rows.size {
+    invariant every suspect in suspects { suspect.is_from(truth, event, reading) }
+    invariant suspects.sum(suspect => suspect.caused)
+      == truth.rows[..at].sum(row => row[Int(event)])
+
     address = Address(at)
     caused = truth.count(event, address)
     samples = reading.samples.get(address) else 0
-    if caused > 0 or samples > 0 { suspects.push(Suspect { address, caused, samples }) }
+    if caused != 0 or samples > 0 { suspects.push(Suspect { address, caused, samples }) }
   }
 
   Comparison { suspects, total_caused: truth.total(event), total_samples: reading.sample_count() }
@@ -36,6 +50,8 @@ pub fn Comparison.error(self) -> F64 {
 
 // Returns those with the largest share of either profile, by address, and then all the others.
 pub fn Comparison.split_top(self, count: Size) -> (List<Suspect>, List<Suspect>) {
+  claim is_permutation(result.0 + result.1, @suspects)
+
   var top = @suspects.sorted_by(suspect => -@prominence(suspect))
   others = top.split_off(min(count, top.size))
   (top.sorted_by(suspect => suspect.address), others)

@@ -30,7 +30,20 @@ pub fn total(reading: Reading, elapsed_cycles: Int) -> Estimate {
 
 // Estimates the events caused by the instructions that got this many of the reading's samples.
 pub fn portion(reading: Reading, elapsed_cycles: Int, samples: Int) -> Estimate {
+  require 0 <= reading.counted <= reading.cycles_on <= elapsed_cycles
+
+  spec all_samples = reading.samples.values().sum()
   claim (result is :unmeasured) == (reading.cycles_on == 0)
+  claim (result is :no_samples) == (reading.cycles_on > 0 and all_samples == 0)
+  claim if result is :about(count) {
+    total(reading, elapsed_cycles) is :about(whole)
+      and -all_samples <= 2 * (count * all_samples - whole * samples) <= all_samples
+  }
+
+  // No instruction is blamed without a sample, or for more than there was in all.
+  claim if result is :about(count) and total(reading, elapsed_cycles) is :about(whole) {
+    0 <= count <= whole and (samples > 0 or count == 0)
+  }
 
   :about(whole) = total(reading, elapsed_cycles) else return :unmeasured
   sample_count = reading.sample_count()
@@ -46,6 +59,8 @@ fn fraction_of(whole: Int, numerator: Int, denominator: Int) -> Int {
 
 pub fn Estimate.shown(self) -> Text {
   claim if self is :unmeasured { result == "unmeasured" }
+  claim if self is :no_samples { result == "no samples" }
+  claim if self is :about(count) { result == decimal_with_commas(count) }
 
   match self {
     :unmeasured => "unmeasured"
