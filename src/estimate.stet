@@ -7,10 +7,32 @@ pub type Estimate =
   | no_samples  // It was counted, but nothing says where it happened.
   | about(Int)
 
+// What the report says of an event's total.
+pub spec fn total_text(reading: Reading, elapsed_cycles: Int) -> [u8] {
+  if reading.cycles_on <= 0 { return "unmeasured" }
+  decimal_with_commas(nearest(reading.counted * elapsed_cycles, reading.cycles_on))
+}
+
+// What the report says of the instructions that got this many of the reading's samples.
+pub spec fn portion_text(reading: Reading, elapsed_cycles: Int, samples: Int) -> [u8] {
+  all_samples = reading.samples.values().sum()
+  if reading.cycles_on <= 0 { return "unmeasured" }
+  if all_samples <= 0 { return "no samples" }
+  whole = nearest(reading.counted * elapsed_cycles, reading.cycles_on)
+  decimal_with_commas(nearest(whole * samples, all_samples))
+}
+
+spec fn nearest(numerator: Int, denominator: Int) -> Int {
+  require denominator > 0
+
+  (2 * numerator + denominator) / (2 * denominator)
+}
+
 // Supposes that the event went on at the same rate while it was off the counters.
 pub fn total(reading: Reading, elapsed_cycles: Int) -> Estimate {
   require 0 <= reading.counted <= reading.cycles_on <= elapsed_cycles
 
+  claim result.shown() == total_text(reading, elapsed_cycles)
   claim (result is :unmeasured) == (reading.cycles_on == 0)
   claim if reading.cycles_on > 0 {
     result is :about(count)
@@ -33,6 +55,7 @@ pub fn portion(reading: Reading, elapsed_cycles: Int, samples: Int) -> Estimate 
   require 0 <= reading.counted <= reading.cycles_on <= elapsed_cycles
 
   spec all_samples = reading.samples.values().sum()
+  claim result.shown() == portion_text(reading, elapsed_cycles, samples)
   claim (result is :unmeasured) == (reading.cycles_on == 0)
   claim (result is :no_samples) == (reading.cycles_on > 0 and all_samples == 0)
   claim if result is :about(count) {
@@ -53,6 +76,8 @@ pub fn portion(reading: Reading, elapsed_cycles: Int, samples: Int) -> Estimate 
 
 fn fraction_of(whole: Int, numerator: Int, denominator: Int) -> Int {
   require whole >= 0, 0 <= numerator <= denominator, denominator >= 1
+
+  claim result == nearest(whole * numerator, denominator)
 
   whole.mul_div(numerator, denominator, :half_up) else never
 }

@@ -56,12 +56,17 @@ pub spec fn Outcome.had_a_turn(self, event: Event) -> Bool {
   @plan.schedule().gave_a_turn(event, @steps)
 }
 
+// It shows time on a counter exactly if the event had a turn, and otherwise has no samples.
+pub spec fn Outcome.fits(self, reading: Reading, event: Event) -> Bool {
+  0 <= reading.counted <= reading.cycles_on <= @elapsed_cycles
+    and (reading.cycles_on > 0) == @had_a_turn(event)
+    and (@had_a_turn(event) or reading.samples.values().sum() == 0)
+}
+
 // Returns a reading for each trial.
 pub fn Outcome.trials(self, method: Method, event: Event) -> [Reading] {
   claim every reading in result {
-    @plan.gives(reading, method, event, @steps)
-      and 0 <= reading.counted <= reading.cycles_on <= @elapsed_cycles
-      and (reading.cycles_on > 0) == @had_a_turn(event)
+    @plan.gives(reading, method, event, @steps) and @fits(reading, event)
   }
 
   proof turns.turns_take_time(@plan.schedule(), event, @steps)
