@@ -10,7 +10,7 @@ import ./events { Event }
 import ./isa { Program }
 import ./session { Outcome, Plan }
 import ./truth
-import ./verdict
+import ./verdict { Verdict }
 
 const bar_width = 10
 
@@ -231,24 +231,11 @@ table Question | heading: Str       | before: Method | after: Method {
 }
 
 fn remedies(plan: Plan, outcome: Outcome) -> Text {
-  var error_rows: List<Row> = [labeled("MISPLACED", Method.all.map(method => "{method.name}"))]
-  var verdict_rows: List<Row> = [
-    labeled("REMEDIES", Question.all.map(question => "{question.heading}")),
-  ]
-  for event in plan.events {
-    if why_not_compared(outcome, event) is some(reason) {
-      error_rows.push([event.name, reason])
-      verdict_rows.push([event.name, reason])
-      continue
-    }
-
-    errors = Map.of(Method.all, method => (method, trial_errors(outcome, method, event)))
-    error_rows.push(labeled(event.name, Method.all.map(method => as_percent(mean(errors[method])))))
-    verdicts = Question.all.map(
-      question => verdict.of_trials(errors[question.before], errors[question.after])
-    )
-    verdict_rows.push(labeled(event.name, verdicts.map(found => "{found.wording}")))
-  }
+  findings = plan.events.map(event => findings_for(outcome, event))
+  error_rows = [labeled("MISPLACED", Method.all.map(method => "{method.name}"))]
+    + findings.map(found => found.errors)
+  verdict_rows = [labeled("REMEDIES", Question.all.map(question => "{question.heading}"))]
+    + findings.map(found => found.verdicts)
 
   trials = quantity(plan.trials, "trial")
   """
@@ -261,8 +248,46 @@ fn remedies(plan: Plan, outcome: Outcome) -> Text {
     """
 }
 
+// An event's row in each of the last two tables.
+type Findings { errors: Row, verdicts: Row }
+
+fn findings_for(outcome: Outcome, event: Event) -> Findings {
+  claim if not outcome.had_a_turn(event) {
+    says_unmeasured(result.errors, 1) and says_unmeasured(result.verdicts, 1)
+  }
+
+  // A column says better or worse only if its own two methods' trials bear that out.
+  claim result.verdicts.size <= 1 + Question.all.size
+  claim every question: Question {
+    every said: Verdict {
+      if result.verdicts.get(1 + Int(question)) == said.wording {
+        said.is_earned(
+          trial_errors(outcome, question.before, event),
+          trial_errors(outcome, question.after, event),
+        )
+      }
+    }
+  }
+
+  if why_not_compared(outcome, event) is some(reason) {
+    return Findings { errors: [event.name, reason], verdicts: [event.name, reason] }
+  }
+
+  errors = Method.all.map(method => trial_errors(outcome, method, event))
+  verdicts = Question.all.map(
+    question => verdict.of_trials(errors[Int(question.before)], errors[Int(question.after)])
+  )
+  Findings {
+    errors: labeled(event.name, errors.map(trials => as_percent(mean(trials)))),
+    verdicts: labeled(event.name, verdicts.map(found => "{found.wording}")),
+  }
+}
+
 // Turns don't depend on the method or the trial, so any reading says whether the event had one.
 fn why_not_compared(outcome: Outcome, event: Event) -> Text? {
+  claim (result == "unmeasured") == not outcome.had_a_turn(event)
+  claim result is none | some("unmeasured" | "no events" | "no samples")
+
   estimated = estimate.total(outcome.trials(:plain, event)[0], outcome.elapsed_cycles)
   if estimated is :unmeasured { return estimated.shown() }
   if outcome.truth.total(event) == 0 { return "no events" }

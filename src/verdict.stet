@@ -27,8 +27,7 @@ pub fn of_trials(before: [F64], after: [F64]) -> Verdict {
 }
 
 pub spec fn Verdict.is_earned(self, before: [F64], after: [F64]) -> Bool {
-  require before.size == after.size
-
+  if before.size != after.size { return false }
   match self {
     :better => is_beyond_luck(trials_won(before, after), trials_lost(before, after))
     :worse => is_beyond_luck(trials_lost(before, after), trials_won(before, after))
