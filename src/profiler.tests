@@ -180,3 +180,28 @@ test "what happens while an event is off the counters leaves no trace" (scene: S
   expect profile(altered, Event.all, scene.slice, scene.sampling())
     == profile(scene.steps(), Event.all, scene.slice, scene.sampling())
 }
+
+test "a reading depends only on its own event, during its own turns" (scene: Scene, event: Event) {
+  // With the event at every step, and every one captured, the samples show when it had a turn.
+  steps = scene.steps()
+  var probe = copy steps
+  for edit step in probe { step.counts[Int(event)] = max(step.count(event), 1) }
+  seen = profile(probe, Event.all, scene.slice, Sampling { method: :precise, period: 1 })
+  is_watched = steps.map(step => seen[event].samples.has(step.address))
+
+  // Cycles and locks decide the turns. But a step that's followed by a turn is a tick, however
+  // long.
+  var rng = random.new(scene.seed), altered = copy steps
+  for at, edit step in altered {
+    for other in Event.all[1..] {
+      if other != event or not is_watched[at] { step.counts[Int(other)] = u8(rng.below(2)) }
+    }
+
+    if is_watched[at] { continue }
+    step.address = u16(rng.below(150))
+    if is_watched.get(at + 1) != false { step.counts[Int(Event.cycles)] += 9 }
+  }
+
+  expect profile(altered, Event.all, scene.slice, scene.sampling())[event]
+    == profile(steps, Event.all, scene.slice, scene.sampling())[event]
+}

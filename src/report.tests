@@ -1,0 +1,127 @@
+import random
+import ./counter { Interval }
+import ./events { Step }
+import ./isa { Instruction, Op }
+
+// Jumps stay near the code and there are few registers, so many of these loop, and some fault.
+fn program_from(seed: Int) -> Program {
+  var rng = random.new(seed)
+  size = rng.between(1, 24)
+  List.filled_by(size, _ => {
+    op = Op.all[rng.below(Op.all.size)]
+    constant = if op.shape is :register_operand { 8 * rng.below(300) } else { rng.below(size + 1) }
+    Instruction { op, a: u8(rng.below(4)), b: u8(rng.below(4)), constant: u16(constant) }
+  })
+}
+
+type Small = Int where 1 <= it <= 60
+type Delay = u32 where it <= 6
+type Limit = Int where 0 <= it <= 1500
+type EventCount = Int where 1 <= it <= 7
+
+type Scene {
+  seed: Int,
+  events: EventCount,
+  slice: Small,
+  period: Small,
+  skid: Delay,
+  jitter: Delay,
+  method: Method,
+  limit: Limit,
+}
+
+fn Scene.plan(self) -> Plan {
+  var rng = random.new(@seed)
+  Plan {
+    events: rng.sample(Event.all, @events),
+    slice_cycles: @slice,
+    sampling: Sampling { period: @period, skid: @skid, jitter: @jitter, seed: @seed },
+    trials: 2,
+    limit: @limit,
+  }
+}
+
+// Returns the lines of the table with this heading, with a single space between columns.
+fn table_in(report: Str, heading: Str) -> List<Text> {
+  section = report.split_text("\n\n").first_where(part => part.starts_with("{heading} "))
+  (section else "").lines().map(line => line.words().list().join(" "))
+}
+
+// Each event starts its first turn at a tick of its own, so that's all that has to be counted.
+fn events_with_a_turn(steps: [Step], slice: Int) -> Int {
+  var reached = 0, ticks = 0, since_tick = 0
+  for step in steps {
+    reached = 2 + ticks
+    since_tick += step.count(:cycles)
+    if since_tick >= slice and not step.is_locked { (ticks, since_tick) = (ticks + 1, 0) }
+  }
+
+  reached
+}
+
+fn rounded(numerator: Int, denominator: Int) -> Int { (numerator + denominator / 2) / denominator }
+
+test "the printed report is true of any program" (scene: Scene) {
+  (program, plan) = (program_from(scene.seed), scene.plan())
+  outcome = session.run(program, plan)
+  report = render(program, plan, outcome, View { method: scene.method, top: program.size })
+
+  var processor = cpu.Cpu(), steps = List<Step>()
+  _ = processor.run(program, scene.limit, edit steps)
+  elapsed = steps.sum(step => Int(step.count(:cycles)))
+
+  for place, event in plan.events {
+    exact = steps.sum(step => Int(step.count(event)))
+    total_line = table_in(report, "TOTALS")[1 + place]
+    profile_lines = table_in(report, event.name.upper_ascii())
+    expect profile_lines.is_empty() == (exact == 0)
+
+    had_a_turn = place < events_with_a_turn(steps, scene.slice)
+    for heading in ["MISPLACED", "REMEDIES"] {
+      expect (table_in(report, heading)[1 + place] == "{event.name} unmeasured") == not had_a_turn
+    }
+
+    reading = outcome.trials(scene.method, event)[0]
+    whole = if had_a_turn { rounded(reading.counted * elapsed, reading.cycles_on) } else { 0 }
+    if had_a_turn {
+      expect total_line.starts_with("{event.name} {exact.with_commas()} {whole.with_commas()} ")
+      expect total_line.ends_with(
+        "% {reading.sample_count().with_commas()} {reading.lost.with_commas()}"
+      )
+    } else {
+      expect total_line == "{event.name} {exact.with_commas()} unmeasured"
+    }
+
+    for address, instruction in program {
+      caused = steps.filter(step => step.address == address).sum(step => Int(step.count(event)))
+      samples = reading.samples.get(u16(address)) else 0
+      label = "{address}: {assembly.disassemble(instruction)} "
+      line = profile_lines.first_where(found => found.starts_with(label))
+      expect (line is not none) == (caused > 0 or samples > 0)
+
+      cells = line?.trim_prefix(label) else continue
+      numbers = cells.words().filter(cell => not cell.ends_with("%") and not cell.starts_with("#"))
+      estimated = if not had_a_turn {
+        "unmeasured"
+      } else if reading.samples.is_empty() {
+        "no samples"
+      } else {
+        rounded(whole * samples, reading.sample_count()).with_commas()
+      }
+
+      expect numbers.join(" ") == "{caused.with_commas()} {estimated}"
+    }
+  }
+}
+
+test "no program or setting stops the report" (
+  seed: Int,
+  slice_cycles: Interval,
+  sampling: Sampling,
+  limit: Limit,
+  view: View,
+) {
+  program = program_from(seed)
+  plan = Plan { events: copy Event.all, slice_cycles, sampling, limit }
+  expect table_in(render(program, plan, session.run(program, plan), view), "TOTALS").size == 8
+}
