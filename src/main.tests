@@ -70,6 +70,26 @@ test "precise capture cures skid, and a random period cures lockstep" with scena
   })
 }
 
+test "a cure needs six trials, and the chosen method's samples decide who's blamed" with scenarios {
+  with_examples(() => {
+    five = report_of("late.asm -e branches --period 20 --trials 5")
+    expect five.has("branches no clear change no clear change no clear change no clear change")
+    for trials in [6, 11] {
+      lines = report_of("late.asm -e branches --period 20 --trials {trials} --method precise")
+      expect lines.has("branches no clear change better better no clear change")
+      expect lines.any(line => line.ends_with("averaged over {trials} trials."))
+      expect not lines.any(line => line.starts_with("The samples blame"))
+    }
+  })
+}
+
+test "a remedy is judged even if only it got samples" with scenarios {
+  with_examples(() => {
+    lines = report_of("late.asm -e branches --period 20 --skid 30000")
+    expect lines.has("branches 100.0% 100.0% 0.0% 0.0%")
+  })
+}
+
 test "no remedy is judged without samples" with scenarios {
   with_examples(() => {
     lines = report_of("lockstep.asm -e stores -e misses -e loads --period 1000000000")

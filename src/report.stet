@@ -300,6 +300,12 @@ fn why_not_compared(outcome: Outcome, event: Event) -> Text? {
 }
 
 fn trial_errors(outcome: Outcome, method: Method, event: Event) -> List<F64> {
+  // Each trial counts once, since a lucky one that was repeated would pass the sign test.
+  claim result.size == outcome.trials(method, event).size
+  claim every trial, reading in outcome.trials(method, event) {
+    identical(result[trial], Comparison(outcome.truth, event, reading).error())
+  }
+
   outcome.trials(method, event).map(reading => Comparison(outcome.truth, event, reading).error())
 }
 

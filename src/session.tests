@@ -88,3 +88,16 @@ test "each trial has its own reading, from its own random numbers" {
   random_trials = outcome.trials(:both, :cycles)
   expect random_trials.all(reading => random_trials.count(other => other == reading) == 1)
 }
+
+test "a late trial isn't a repeat of an early one" {
+  plan = Plan {
+    events: [:cycles],
+    slice_cycles: 500,
+    sampling: Sampling { period: 99 },
+    trials: 300,
+  }
+
+  program = assembly.assemble("nop\n".repeat(1000))
+  blamed = run(program, plan).trials(:both, :cycles).map(reading => reading.samples.keys())
+  expect blamed.size == 300 and Set.of(blamed).size == 300
+}

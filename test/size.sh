@@ -36,3 +36,9 @@ expect_text "240,000,000 instructions and 4,380,000,000 cycles"
 expect_text "no samples"
 "$PROGRAM" run endless.asm --limit 10000 --period 140737488355328 --slice 140737488355328 > report
 expect_text "unmeasured"
+
+# The most trials. Precise capture wins every one, and a random period draws every one.
+printf 'again: load r1, 0\nnop\njump again\n' > short.asm
+"$PROGRAM" run short.asm --limit 60 -e loads --period 3 --skid 1 --trials 65535 > report
+expect_text "averaged over 65,535 trials"
+expect_text "loads     no clear change  better           better  no clear change"
