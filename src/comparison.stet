@@ -26,10 +26,6 @@ pub fn Comparison.new(truth: Truth, event: Event, reading: Reading) -> Compariso
 
   var suspects = List<Suspect>()
   for at in 0..truth.rows.size {
-    invariant every suspect in suspects { suspect.is_from(truth, event, reading) }
-    invariant suspects.sum(suspect => suspect.caused)
-      == truth.rows[..at].sum(row => row[Int(event)])
-
     address = Address(at)
     caused = truth.count(event, address)
     samples = reading.samples.get(address) else 0

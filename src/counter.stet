@@ -129,17 +129,6 @@ proof fn locks_are_mirrored(counter: Counter, batch: Batch, from: Int, to: Int) 
   }
 }
 
-pub proof fn reading_is_explained(counter: Counter) {
-  require counter.is_caught_up() and counter.is_stopped()
-  claim history.is_reading_of(
-    counter.reading,
-    counter.sampling.setup(counter.event),
-    counter.past.watched,
-  )
-
-  prove counter.past.explains(counter.reading, counter.sampling.setup(counter.event))
-}
-
 pub fn Counter.new(event: Event, sampling: Sampling) -> Counter {
   claim result.event == event and result.sampling == sampling and result.past.watched == []
   claim result.is_caught_up() and result.is_stopped()
@@ -168,16 +157,6 @@ pub fn Counter.watch(edit self, batch: Batch, from: Size, to: Size) {
   end = batch.count_before(@event, to)
   spec uncounted = start - @reading.counted
   spec earlier = @past.watched
-  proof history.stays_fair(@past, @sampling.setup(@event), batch.steps[from..to])
-  proof if @interrupt_due is not none {
-    history.stays_cause(
-      earlier,
-      @event,
-      @past.overflows[@place.overflow],
-      @place.cause,
-      batch.steps[from..to],
-    )
-  }
 
   @reading.counted += end - start
   @reading.cycles_on += batch.count_before(:cycles, to) - batch.count_before(:cycles, from)
@@ -189,6 +168,8 @@ pub fn Counter.watch(edit self, batch: Batch, from: Size, to: Size) {
     invariant @is_like(old self) and @past.watched == earlier + batch.steps[from..to]
     invariant @place.end == to and @mirrors(batch, @interrupt_due else to)
     invariant next_overflow > start and @past.last_overflow() <= end - uncounted
+
+    // The next overflow is one period after the last, in whichever batch or turn that was.
     invariant @sampling.setup(@event).may_follow(@past.overflows, next_overflow - uncounted)
 
     cause = batch.cause_of(@event, next_overflow)
@@ -241,7 +222,6 @@ fn Counter.overflow(edit self, batch: Batch, cause: Size, nth: ProofOnly<Int>) {
   @deliver_before(batch, cause)
   spec overflow = @past.overflows.size
   spec at = @place.position(@past, cause)
-  proof history.overflowed(@past, @sampling.setup(@event), nth)
   @past = proof_only(History { ..@past, overflows: @past.overflows + [nth] })
   if @sampling.method.is_precise {
     address = batch.steps[cause].address

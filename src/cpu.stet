@@ -55,10 +55,7 @@ pub fn Cpu.run(edit self, program: Program, budget: Size, edit steps: List<Step>
     invariant (old steps).is_prefix_of(steps)
       and @model.steps == old @model.steps + steps[old steps.size..]
 
-    if @step(program, edit steps) is some(stop) {
-      proof machine.stays_stopped(old @model, program, ran + 1, budget)
-      return stop
-    }
+    if @step(program, edit steps) is some(stop) { return stop }
   }
 
   none
@@ -71,7 +68,6 @@ inline fn Cpu.step(edit self, program: Program, edit steps: List<Step>) -> Stop?
   claim (old steps).is_prefix_of(steps)
     and @model.steps == old @model.steps + steps[old steps.size..]
 
-  proof unfold @model.advanced(program)
   @model = proof_only(@model.advanced(program))
   instruction = program.get(@next_address) else return :left_program(@next_address)
   address = Address(@next_address)

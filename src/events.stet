@@ -28,10 +28,3 @@ pub spec fn Step.is_possible(self) -> Bool {
 pub spec fn count_in(steps: [Step], event: Event) -> Int {
   steps.sum(step => Int(step.count(event)))
 }
-
-pub proof fn count_splits(steps: [Step], event: Event, from: Int, to: Int) {
-  require 0 <= from <= to <= steps.size
-  claim count_in(steps[..to], event)
-    == count_in(steps[..from], event) + count_in(steps[from..to], event)
-  claim count_in(steps[from..to], event) >= 0
-}

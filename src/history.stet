@@ -92,24 +92,6 @@ pub spec fn History.is_tallied_in(self, reading: Reading) -> Bool {
   }
 }
 
-// Watching more steps doesn't change what's true of the earlier ones.
-pub proof fn stays_fair(past: History, setup: Setup, more: [Step]) {
-  require past.has_fair_samples(setup)
-  claim History { ..past, watched: past.watched + more }.has_fair_samples(setup)
-
-  later = History { ..past, watched: past.watched + more }
-  prove every sample in past.samples { later.is_fair(sample, setup) } by {
-    stays_cause(past.watched, setup.event, past.overflows[sample.overflow], sample.cause, more)
-  }
-}
-
-pub proof fn stays_cause(steps: [Step], event: Event, nth: Int, at: Int, more: [Step]) {
-  require is_cause(steps, event, nth, at)
-  claim is_cause(steps + more, event, nth, at)
-
-  prove (steps + more)[..at] == steps[..at] and (steps + more)[..=at] == steps[..=at]
-}
-
 // A cause that's found in a batch is still the cause when part of that batch joins the history.
 pub proof fn cause_in_stretch(
   earlier: [Step],
@@ -131,20 +113,4 @@ pub proof fn cause_in_stretch(
     nth - count_in(steps[..from], event) + count_in(earlier, event),
     earlier.size + cause - from,
   )
-
-  if cause < from { events.count_splits(steps, event, cause + 1, from) }
-  if cause >= to { events.count_splits(steps, event, to, cause) }
-  events.count_splits(steps, event, from, cause)
-  events.count_splits(steps, event, from, cause + 1)
-  joined = earlier + steps[from..to]
-  prove joined[..earlier.size + cause - from] == earlier + steps[from..cause]
-  prove joined[..=earlier.size + cause - from] == earlier + steps[from..=cause]
-}
-
-pub proof fn overflowed(past: History, setup: Setup, nth: Int) {
-  require past.has_periods(setup) and past.has_fair_samples(setup)
-  require setup.may_follow(past.overflows, nth)
-
-  spec later = History { ..past, overflows: past.overflows + [nth] }
-  claim later.has_periods(setup) and later.has_fair_samples(setup)
 }

@@ -135,21 +135,11 @@ pub proof fn one_step_each(program: [Instruction], count: Int) {
   claim reached.steps.size <= count
   claim if reached.stop is not none { reached == at_start().after(program, reached.steps.size + 1) }
 
-  if count > 0 {
-    one_step_each(program, count - 1)
-    before = at_start().after(program, count - 1)
-    unfold before.advanced(program)
-    if before.stop is none and reached.stop is not none {
-      stays_stopped(at_start(), program, count, reached.steps.size + 1)
-    }
-  }
+  if count > 0 { one_step_each(program, count - 1) }
 }
 
 pub proof fn steps_are_possible(program: [Instruction], count: Int) {
   claim every step in at_start().after(program, count).steps { step.is_possible() }
 
-  if count > 0 {
-    steps_are_possible(program, count - 1)
-    unfold at_start().after(program, count - 1).advanced(program)
-  }
+  if count > 0 { steps_are_possible(program, count - 1) }
 }

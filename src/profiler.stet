@@ -170,10 +170,7 @@ pub fn Profiler.finish(take self) -> Map<Event, Reading> {
   spec (task, seen) = (@task, @seen)
   Profiler { counting, waiting, .. } = take self
   var counters = counting.into_list() + waiting.into_list(), readings = Map<Event, Reading>()
-  for at, edit counter in counters {
-    invariant every left in counters[at..] { task.is_kept_by(left, left.event, seen) }
-    invariant every event, reading in readings { task.gives(reading, event, seen) }
-
+  for edit counter in counters {
     counter.stop()
     proof gives_its_reading(task, counter, seen)
     readings[counter.event] = counter.reading

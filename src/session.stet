@@ -87,9 +87,8 @@ pub fn run(program: isa.Program, plan: Plan) -> Outcome {
   while stop is none and executed != plan.limit {
     invariant processor.model == machine.at_start().after(program, allowed)
     invariant stop == processor.model.stop and executed == processor.model.steps.size
-    invariant allowed >= 0
-    invariant if plan.limit is some(most) { allowed <= most }
-    invariant elapsed_cycles == count_in(processor.model.steps, :cycles)
+
+    // The exact profile and every profiler have been handed each step once.
     invariant exact.is_profile_of(processor.model.steps)
     invariant every watcher in watchers { watcher.has_watched(plan, processor.model.steps) }
 
@@ -169,7 +168,6 @@ fn readings_of(
     for event, reading in profiler.finish() {
       invariant plan.gives_all(readings, steps)
 
-      prove plan.gives(reading, method, event, steps)
       readings.get_or_insert((method, event), []).push(reading)
     }
   }

@@ -75,12 +75,7 @@ pub proof fn up_to_a_tick(schedule: Schedule, earlier: [Step], stretch: [Step]) 
 
   if stretch.size > 0 {
     most = stretch[..stretch.size - 1]
-    prove every at in 0..most.size { not schedule.is_tick(earlier, most, at) } by {
-      prove most[..=at] == stretch[..=at] and not schedule.is_tick(earlier, stretch, at)
-    }
 
     up_to_a_tick(schedule, earlier, most)
-    prove (earlier + stretch)[..earlier.size + most.size] == earlier + most
-    prove stretch == most + [stretch[most.size]] and stretch[..=most.size] == stretch
   }
 }

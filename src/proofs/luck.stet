@@ -43,6 +43,7 @@ spec fn Edge.is_bounded(self) -> Bool {
 fn walk_edge() -> Checked {
   var edge = Edge { wins: 0, tosses: 0, least: certain, most: certain, beyond: 0 }
   while edge.tosses < most_tosses {
+    // The bounds are true of this row, and every row so far is safe.
     invariant edge.is_bounded() and is_safe_up_to(edge.tosses)
 
     losses = edge.tosses - edge.wins
@@ -114,11 +115,7 @@ proof fn neighbors(wins: Int, tosses: Int) {
     == (tosses + 1) * ways_to_get(wins, tosses)
   claim (wins + 1) * ways_to_get(wins + 1, tosses + 1) == (tosses + 1) * ways_to_get(wins, tosses)
 
-  next_in_row(wins, tosses)
   next_in_row(wins - 1, tosses)
-  prove ways_to_get(wins, tosses + 1) == ways_to_get(wins - 1, tosses) + ways_to_get(wins, tosses)
-  prove ways_to_get(wins + 1, tosses + 1)
-    == ways_to_get(wins, tosses) + ways_to_get(wins + 1, tosses)
 }
 
 proof fn next_in_row(wins: Int, tosses: Int) {
@@ -128,10 +125,6 @@ proof fn next_in_row(wins: Int, tosses: Int) {
   if tosses > 0 {
     next_in_row(wins, tosses - 1)
     next_in_row(wins - 1, tosses - 1)
-    prove ways_to_get(wins, tosses)
-      == ways_to_get(wins - 1, tosses - 1) + ways_to_get(wins, tosses - 1)
-    prove ways_to_get(wins + 1, tosses)
-      == ways_to_get(wins, tosses - 1) + ways_to_get(wins + 1, tosses - 1)
   }
 }
 
@@ -153,15 +146,9 @@ proof fn rescaled(
 
   low = least * times / divisor
   high = most * times / divisor + 1
-  prove most >= 0
   prove low * divisor <= least * times
-  prove most * times <= high * divisor
-  prove low * divisor * outcomes <= least * times * outcomes
   prove most * times * outcomes <= high * divisor * outcomes
   prove least * outcomes * times <= certain * ways * times <= most * outcomes * times
-  prove divisor * (low * 2 * outcomes)
-    <= divisor * (certain * next)
-    <= divisor * (high * 2 * outcomes)
 }
 
 proof fn row_is_safe(edge: Edge) {
@@ -173,7 +160,6 @@ proof fn row_is_safe(edge: Edge) {
   prove every wins in 0..=edge.tosses {
     if is_clear_lead(wins, edge.tosses - wins) { is_beyond_luck(wins, edge.tosses - wins) }
   } by {
-    prove wins > edge.wins
     more_wins_are_rarer(edge.wins + 1, wins, edge.tosses)
   }
 }

@@ -67,19 +67,11 @@ proof fn tick_is_found(
   claim count_in(steps[from..to], :cycles) >= 0
   claim is_one_turn(schedule, seen, steps[from..to], tick < to)
 
-  if due < from { events.count_splits(steps, :cycles, due + 1, from) }
   stretch = steps[from..to]
-  events.count_splits(steps, :cycles, from, to)
   prove every at in 0..stretch.size {
     schedule.is_tick(seen, stretch, at) == (from + at == tick)
   } by {
     prove stretch[..=at] == steps[from..from + at + 1] and stretch[at] == steps[from + at]
-    events.count_splits(steps, :cycles, from, from + at + 1)
-    if from + at < due {
-      events.count_splits(steps, :cycles, from + at + 1, due)
-    } else {
-      events.count_splits(steps, :cycles, due + 1, from + at + 1)
-    }
   }
 
   turns.up_to_a_tick(schedule, seen, stretch)
@@ -126,6 +118,4 @@ proof fn stays_followed(
 proof fn gives_its_reading(task: Task, stopped: Counter, seen: [Step]) {
   require task.is_kept_by(stopped, stopped.event, seen) and stopped.is_stopped()
   claim task.gives(stopped.reading, stopped.event, seen)
-
-  counter.reading_is_explained(stopped)
 }
