@@ -1,5 +1,7 @@
 // A performance counter that's programmed for one event, and the late interrupt that it raises.
 
+part proofs/counter
+
 import random
 import ./batch { Batch }
 import ./events { Event, Step, count_in, event_count }
@@ -62,33 +64,6 @@ pub type Counter {
   claim @past.samples.size + @reading.lost + Int(@interrupt_due is not none) == @past.overflows.size
   claim if @interrupt_due is some(due) { @place.is_pending(@past, @sampling.setup(@event), due) }
 
-// Ties the current batch and the pending interrupt to the history.
-spec data Place {
-  end: Int = 0,  // Where in the batch the watched steps end.
-  overflow: Int = 0,
-  cause: Int = 0,
-}
-
-spec fn Place.position(self, past: History, step: Int) -> Int { past.watched.size - @end + step }
-
-spec fn Place.is_pending(self, past: History, setup: Setup, due: Int) -> Bool {
-  0 <= @overflow < past.overflows.size
-    and (every sample in past.samples { sample.overflow < @overflow })
-    and history.is_cause(past.watched, setup.event, past.overflows[@overflow], @cause)
-    and setup.method is :plain | :random
-    and @cause + setup.skid <= @position(past, due)
-    and history.are_locked(past.watched, @cause + setup.skid + setup.jitter, @position(past, due))
-}
-
-// From this step of the batch on, the watched steps are the batch's.
-spec fn Counter.mirrors(self, batch: Batch, first: Int) -> Bool {
-  0 <= @place.end <= batch.steps.size and every at in first..@place.end {
-    0 <= at
-      and 0 <= @place.position(@past, at)
-      and @past.watched[@place.position(@past, at)] == batch.steps[at]
-  }
-}
-
 // No overflow has been skipped.
 pub spec fn Counter.is_caught_up(self) -> Bool {
   @until_overflow >= 1
@@ -106,6 +81,7 @@ pub spec fn Counter.is_between_batches(self) -> Bool { @is_stopped() or @place.e
 
 pub spec fn Counter.is_stopped(self) -> Bool { @interrupt_due is none }
 
+// It was programmed in the same way.
 pub spec fn Counter.is_like(self, other: Counter) -> Bool {
   @event == other.event and @sampling == other.sampling
 }
@@ -113,20 +89,6 @@ pub spec fn Counter.is_like(self, other: Counter) -> Bool {
 // It's the earlier counter, once that has watched these steps too.
 pub spec fn Counter.continues(self, earlier: Counter, steps: [Step]) -> Bool {
   @is_like(earlier) and @is_caught_up() and @past.watched == earlier.past.watched + steps
-}
-
-proof fn locks_are_mirrored(counter: Counter, batch: Batch, from: Int, to: Int) {
-  require counter.mirrors(batch, from) and to <= counter.place.end
-  require history.are_locked(batch.steps, from, to)
-
-  spec offset = counter.place.position(counter.past, 0)
-  claim history.are_locked(counter.past.watched, offset + from, offset + to)
-
-  prove every at in offset + from..offset + to {
-    0 <= at < counter.past.watched.size and counter.past.watched[at].is_locked
-  } by {
-    prove batch.steps[at - offset].is_locked
-  }
 }
 
 pub fn Counter.new(event: Event, sampling: Sampling) -> Counter {
