@@ -5,6 +5,8 @@
   long it takes, and any section between `lock` and `unlock`.
 - **What is "the error" that a remedy should reduce?** Taken to be the share of an event's profile
   that isn't on the instructions that caused it. The error in each total is shown separately.
+- **Should luck be ruled out for each verdict, or for the whole report?** Taken to be each verdict,
+  at the 5% level. A report has up to 28, so it's likelier than that to have one that's only luck.
 
 ## Rules that must always hold
 1. The exact profile has every event once, at the instruction that caused it, however I sample.
@@ -16,6 +18,7 @@
 7. No byte program can crash the emulator.
 
 ## Other rules
+- A turn counts only if an instruction ran during it.
 - An event that had a turn, and didn't happen during it, is estimated as 0, however often it
   happened at other times.
 - The totals and profiles come from the first trial of `--method`. An event that never happened has

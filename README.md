@@ -77,19 +77,33 @@ in x, and the constant or target, low byte first. Addresses count instructions. 
 is any file named *.asm, `name:` is a label and `;` starts a comment.
 
 ## What's proved, and what's tested
-- The exact profile adds each event that it's given once, at the instruction that caused it. That
-  the processor gives it the right events, whatever the sampling settings, is only tested.
-- An estimate is `unmeasured` exactly when its reading shows no time on a counter, and is then worded
-  so. Otherwise, an estimated total is the scaled count, to the nearest event. Sharing it among
-  instructions and laying out the report are only tested.
-- A profiler never has more than two event types on counters.
-- The landing place that's found for an interrupt is the first one, from where it's due, outside a
-  locked section. When it's due, and taking the sample there, are tested against a plain model, as
-  are periods and turns.
-- A score is called better only with at least six more wins than losses. Scoring the trials is only
-  tested, and so is the 5% level, for up to 400 trials.
-- No bytes can crash the decoder or the processor. Elsewhere, overflow and indexes are checked at
-  run time.
+These are proved for every program and setting, in runs that finish:
 
-Estimates are made from a counter's reading and the clock alone. It's tested that what happens while
-an event is off the counters doesn't change its reading.
+- **The processor** does what's described above, and causes the events that go with it.
+  src/machine.stet is that description. Which bytes or assembly mean which instruction is only
+  tested.
+- **The exact profile** has each event of the run once, at the instruction that caused it, whatever
+  the sampling settings. The run goes on until the program stops or reaches `--limit`.
+- **Turns** follow the rule under Sharing, with never more than two event types on counters. An
+  event's count and its time on a counter are those of the instructions that ran during its turns.
+- **Each sample** comes from an overflow of its own, and blames an instruction that ran during the
+  event's turns. A precise one blames the cause. Any other is at least `--skid` after the cause, is
+  never in a locked section, and is past `--skid` plus `--jitter` only while a lock holds it back.
+  Overflows come a period apart, and each is a sample or is reported lost. Which ones are lost, and
+  the random periods and delays within their ranges, are only tested, against a plain model.
+- **Each estimate** in the totals and the profiles is worked out as under Estimates, from the
+  counter's reading and the clock alone. The truth has a say only in which instructions get a row.
+  That nothing outside an event's turns sways the random draws or the losses is only tested.
+- **An event that never had a turn** has `unmeasured`, and no estimate, in its rows of the totals,
+  its profile, MISPLACED and REMEDIES.
+- **A remedy is called better** only if a fair coin would win as many of the trials that weren't
+  draws at most one time in forty, and likewise for worse. That holds for any number of trials. It's
+  the level of each verdict by itself, and a report has up to 28. A remedy that wins every one of
+  six or more trials passes the sign test. Measuring a trial's error, which methods each column
+  compares, and that every trial is run with random numbers of its own, are only tested.
+- **No bytes can crash** the decoder or the processor. In the counters and the report, overflow and
+  indexes are checked at run time, and tested on generated programs and at the largest sizes.
+
+The proofs start from the parsed options, and stop at the cells of the report's rows. Reading the
+options, the percentages and bars, the sentences, and putting the rows into printed tables are only
+tested. Nothing limits memory, which grows with the program's size times `--trials`.
