@@ -42,3 +42,11 @@ printf 'again: load r1, 0\nnop\njump again\n' > short.asm
 "$PROGRAM" run short.asm --limit 60 -e loads --period 3 --skid 1 --trials 65535 > report
 expect_text "averaged over 65,535 trials"
 expect_text "loads     no clear change  better           better  no clear change"
+
+# A file that's far too long is refused before it has all been read, so it can't use up the memory.
+code=0
+{ head -c 50000000 /dev/zero && touch all_read; } 2> /dev/null \
+  | "$PROGRAM" run /dev/stdin 2> report || code=$?
+[ "$code" -eq 2 ]
+expect_text "there are more than 65536 instructions"
+[ ! -e all_read ] || { echo "it read 50 MB to find that a program is too long"; exit 1; }
