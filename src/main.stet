@@ -95,12 +95,19 @@ fn load(file: cli.File, is_assembly: Bool) -> isa.Program {
     if is_assembly {
       assembly.assemble(io.read_text(file.path()))
     } else {
-      isa.decode(io.read(file.path()))
+      isa.decode(read_program_bytes(file.path()))
     }
   } catch e {
     fail LoadError {
       message: if e is io.Error(cause) { "{file}: {cause.reason}" } else { "{file}: {e}" },
     }
+  }
+}
+
+fn read_program_bytes(path: Path) -> List<u8> {
+  max_bytes = isa.max_instructions * isa.instruction_bytes
+  io.read(path, max_bytes) catch io.Error { reason: :too_large, .. } {
+    fail isa.BadProgram.too_long
   }
 }
 

@@ -18,6 +18,13 @@ awk 'BEGIN {
 expect_text "halted after 6,553,402 instructions"
 expect_text "65535: halt"
 
+# One more instruction is too many.
+{ cat full.bin; head -c 4 full.bin; } > over.bin
+code=0
+"$PROGRAM" run over.bin 2> report || code=$?
+[ "$code" -eq 2 ]
+expect_text "over.bin: there are more than 65536 instructions"
+
 # The last address doesn't wrap around to the first.
 sed 's/^halt$/nop/' full.asm > open.asm
 code=0
