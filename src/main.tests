@@ -83,6 +83,29 @@ test "a cure needs six trials, and the chosen method's samples decide who's blam
   })
 }
 
+test "a remedy that gains exactly one percentage point wins its trials" with scenarios {
+  with_examples(() => {
+    // Of the 100 loads, only the one in the locked section is misplaced.
+    source = """
+      set r1, 97
+      first: load r2, 0
+      sub r1, 1
+      jnz r1, first
+      set r1, 3
+      lock
+      second: load r2, 0
+      unlock
+      sub r1, 1
+      jnz r1, second
+      halt
+      """
+    write_file("point.asm", source)
+    lines = report_of("point.asm -e loads --period 1 --skid 0")
+    expect lines.has("loads 1.0% 1.0% 0.0% 0.0%")
+    expect lines.has("loads no clear change better better no clear change")
+  })
+}
+
 test "a remedy is judged even if only it got samples" with scenarios {
   with_examples(() => {
     lines = report_of("late.asm -e branches --period 20 --skid 30000")
