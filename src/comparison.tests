@@ -1,4 +1,6 @@
+import random
 import ./events { Step }
+import ./verdict
 
 // Makes a truth and a reading of misses from what each address caused, and its samples.
 fn profiles(rows: [(Int, Int)]) -> (Truth, Reading) {
@@ -47,4 +49,33 @@ test "the error is the share that's in the wrong place" {
   expect compare([(5, 9), (5, 0), (5, 0), (5, 0)]).error() == 0.75
   expect compare([(30, 0), (0, 4)]).error() == 1.0
   expect compare([(30, 0)]).error() == 1.0
+}
+
+// Deals this many things among four instructions.
+fn dealt(edit rng: random.Rng, count: Int) -> List<Int> {
+  var counts = List.filled(4, 0)
+  for _ in 0..count { counts[rng.below(4)] += 1 }
+  counts
+}
+
+// Returns the events that the samples cover, times the number of samples.
+fn covered(caused: [Int], samples: [Int]) -> Int {
+  List.filled_by(4, at => min(caused[at] * samples.sum(), samples[at] * caused.sum())).sum()
+}
+
+test "a trial is won, drawn or lost as whole numbers would have it" (seed: Int) {
+  // The totals are round, so the error often moves by exactly a point, or just more or less.
+  var rng = random.new(seed)
+  caused = dealt(edit rng, 100 * rng.between(1, 3))
+  before = dealt(edit rng, 100 * rng.between(1, 3))
+  after = dealt(edit rng, 100 * rng.between(1, 3))
+
+  gain = covered(caused, after) * before.sum() - covered(caused, before) * after.sum()
+  point = caused.sum() * before.sum() * after.sum() / 100
+  errors = [before, after].map(samples => {
+    List.filled(6, compare(List.filled_by(4, at => (caused[at], samples[at]))).error())
+  })
+
+  expect verdict.of_trials(errors[0], errors[1])
+    == if gain >= point { :better } else if gain <= -point { :worse } else { :unclear }
 }
