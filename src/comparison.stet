@@ -35,13 +35,20 @@ pub fn Comparison.new(truth: Truth, event: Event, reading: Reading) -> Compariso
   Comparison { suspects, total_caused: truth.total(event), total_samples: reading.sample_count() }
 }
 
+// An error is kept exact, so that rounding can't decide a trial.
+pub data Fraction { part: i128, whole: i128 } where whole > 0
+
+pub fn Fraction.to_float(self) -> F64 { F64(@part) / F64(@whole) }
+
 // Returns the share of the exact profile that the sampled one fails to cover, from 0 to 1. That's
 // the total variation distance between them, or 1 if there are no samples to cover anything.
-pub fn Comparison.error(self) -> F64 {
-  if @total_samples == 0 { return 1.0 }
-  @suspects.sum(suspect => {
-    max(share(suspect.caused, @total_caused) - share(suspect.samples, @total_samples), 0.0)
+pub fn Comparison.error(self) -> Fraction {
+  if @total_samples == 0 { return Fraction { part: 1, whole: 1 } }
+  part = @suspects.sum(suspect => {
+    max(i128(suspect.caused) * @total_samples - i128(suspect.samples) * @total_caused, 0)
   })
+
+  Fraction { part, whole: i128(@total_caused) * @total_samples }
 }
 
 // Returns those with the largest share of either profile, by address, and then all the others.

@@ -44,11 +44,11 @@ test "only a clear mistake is called one" {
 }
 
 test "the error is the share that's in the wrong place" {
-  expect compare([(30, 3), (10, 1)]).error() == 0.0
-  expect compare([(30, 1), (10, 1)]).error() == 0.25
-  expect compare([(5, 9), (5, 0), (5, 0), (5, 0)]).error() == 0.75
-  expect compare([(30, 0), (0, 4)]).error() == 1.0
-  expect compare([(30, 0)]).error() == 1.0
+  expect compare([(30, 3), (10, 1)]).error().to_float() == 0.0
+  expect compare([(30, 1), (10, 1)]).error().to_float() == 0.25
+  expect compare([(5, 9), (5, 0), (5, 0), (5, 0)]).error().to_float() == 0.75
+  expect compare([(30, 0), (0, 4)]).error().to_float() == 1.0
+  expect compare([(30, 0)]).error().to_float() == 1.0
 }
 
 // Deals this many things among four instructions.

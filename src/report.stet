@@ -2,7 +2,7 @@
 
 import unicode
 import ./assembly
-import ./comparison { Comparison, Suspect, share }
+import ./comparison { Comparison, Fraction, Suspect, share }
 import ./counter { Method, Reading, Sampling }
 import ./cpu
 import ./estimate
@@ -299,7 +299,7 @@ fn why_not_compared(outcome: Outcome, event: Event) -> Text? {
   if was_sampled { none } else { "no samples" }
 }
 
-fn trial_errors(outcome: Outcome, method: Method, event: Event) -> List<F64> {
+fn trial_errors(outcome: Outcome, method: Method, event: Event) -> List<Fraction> {
   // Each trial counts once, since a lucky one that was repeated would pass the sign test.
   claim result.size == outcome.trials(method, event).size
   claim every trial, reading in outcome.trials(method, event) {
@@ -309,7 +309,7 @@ fn trial_errors(outcome: Outcome, method: Method, event: Event) -> List<F64> {
   outcome.trials(method, event).map(reading => Comparison(outcome.truth, event, reading).error())
 }
 
-fn mean(values: [F64]) -> F64 { values.sum() / F64(values.size) }
+fn mean(errors: [Fraction]) -> F64 { errors.sum(error => error.to_float()) / F64(errors.size) }
 
 fn labeled(label: Str, take cells: Row) -> Row {
   cells.insert(0, label)

@@ -2,8 +2,8 @@
 
 part proofs/luck
 
-// A trial in which the error moves by less than one percentage point is a draw.
-const least_change = 0.01
+import big
+import ./comparison { Fraction }
 
 pub table Verdict | wording: Str {
   better          | "better"
@@ -12,7 +12,7 @@ pub table Verdict | wording: Str {
 }
 
 // Takes each trial's error without the remedy, and with it.
-pub fn of_trials(before: [F64], after: [F64]) -> Verdict {
+pub fn of_trials(before: [Fraction], after: [Fraction]) -> Verdict {
   require before.size == after.size
 
   claim result.is_earned(before, after)
@@ -20,13 +20,32 @@ pub fn of_trials(before: [F64], after: [F64]) -> Verdict {
   // A remedy that always works is recognized.
   claim if trials_won(before, after) == before.size >= 6 { result is :better }
 
-  gains = List.filled_by(before.size, trial => before[trial] - after[trial])
-  wins = gains.count(gain => gain >= least_change)
-  losses = gains.count(gain => gain <= -least_change)
-  of_score(u16(wins), u16(losses))
+  of_score(u16(count_falls(before, after)), u16(count_falls(after, before)))
 }
 
-pub spec fn Verdict.is_earned(self, before: [F64], after: [F64]) -> Bool {
+fn count_falls(from: [Fraction], to: [Fraction]) -> Int {
+  require from.size == to.size
+
+  claim result == trials_won(from, to)
+
+  var falls = 0
+  for trial in 0..from.size { falls += Int(is_clear_fall(from[trial], to[trial])) }
+  falls
+}
+
+// A trial in which the error moves by less than one percentage point is a draw.
+fn is_clear_fall(from: Fraction, to: Fraction) -> Bool {
+  claim result == falls_by_a_point(from, to)
+
+  fall = product(from.part, to.whole).sub(product(to.part, from.whole))
+  fall.mul_int(100).compare(product(from.whole, to.whole)) >= 0
+}
+
+fn product(a: i128, b: i128) -> big.Integer {
+  big.Integer.from_i128(a).mul(big.Integer.from_i128(b))
+}
+
+pub spec fn Verdict.is_earned(self, before: [Fraction], after: [Fraction]) -> Bool {
   if before.size != after.size { return false }
   match self {
     :better => is_beyond_luck(trials_won(before, after), trials_lost(before, after))
@@ -35,16 +54,21 @@ pub spec fn Verdict.is_earned(self, before: [F64], after: [F64]) -> Bool {
   }
 }
 
-spec fn trials_won(before: [F64], after: [F64]) -> Int {
+spec fn trials_won(before: [Fraction], after: [Fraction]) -> Int {
   require before.size == after.size
 
-  range_list(0, before.size).count(trial => before[trial] - after[trial] >= 0.01)
+  range_list(0, before.size).count(trial => falls_by_a_point(before[trial], after[trial]))
 }
 
-spec fn trials_lost(before: [F64], after: [F64]) -> Int {
+spec fn trials_lost(before: [Fraction], after: [Fraction]) -> Int {
   require before.size == after.size
 
-  range_list(0, before.size).count(trial => before[trial] - after[trial] <= -0.01)
+  range_list(0, before.size).count(trial => falls_by_a_point(after[trial], before[trial]))
+}
+
+// This is from - 1/100 >= to, with both sides multiplied by the three denominators.
+spec fn falls_by_a_point(from: Fraction, to: Fraction) -> Bool {
+  (100 * from.part - from.whole) * to.whole >= 100 * to.part * from.whole
 }
 
 // The test is two-sided, at the 5% level.

@@ -30,9 +30,20 @@ test "a fair coin gets a verdict at most one time in twenty" {
   }
 }
 
+fn per_mille(errors: [Int]) -> List<Fraction> {
+  errors.map(error => Fraction { part: error, whole: 1000 })
+}
+
 test "a change has to be large enough, and steady" {
-  expect of_trials([0.5; 10], [0.48; 10]) == :better
-  expect of_trials([0.48; 10], [0.5; 10]) == :worse
-  expect of_trials([0.5; 10], [0.495; 10]) == :unclear
-  expect of_trials([0.5; 6], [0.0, 0.0, 0.0, 0.0, 0.6, 0.6]) == :unclear
+  expect of_trials(per_mille([500; 10]), per_mille([480; 10])) == :better
+  expect of_trials(per_mille([480; 10]), per_mille([500; 10])) == :worse
+  expect of_trials(per_mille([500; 10]), per_mille([495; 10])) == :unclear
+  expect of_trials(per_mille([500; 6]), per_mille([0, 0, 0, 0, 600, 600])) == :unclear
+}
+
+test "a point is told from a hair less, in the longest run" {
+  point = i128.max_value() / 100
+  before = Fraction { part: 29 * point, whole: 100 * point }
+  expect is_clear_fall(before, Fraction { ..before, part: 28 * point })
+  expect not is_clear_fall(before, Fraction { ..before, part: 28 * point + 1 })
 }
