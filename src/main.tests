@@ -83,6 +83,14 @@ test "a cure needs six trials, and the chosen method's samples decide who's blam
   })
 }
 
+test "a result that only just passes the sign test is reported" with scenarios {
+  with_examples(() => {
+    // A random period loses 13 of these trials and wins 4. Luck is that uneven 4.9% of the time.
+    lines = report_of("late.asm --slice 1000 --trials 17 --seed 25")
+    expect lines.has("cycles worse better better worse")
+  })
+}
+
 test "a remedy that gains exactly one percentage point wins its trials" with scenarios {
   with_examples(() => {
     // Of the 100 loads, only the one in the locked section is misplaced.
