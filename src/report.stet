@@ -256,7 +256,7 @@ fn findings_for(outcome: Outcome, event: Event) -> Findings {
     says_unmeasured(result.errors, 1) and says_unmeasured(result.verdicts, 1)
   }
 
-  // A column says better or worse only if its own two methods' trials bear that out.
+  // A column says just what the sign test makes of its own two methods' trials.
   claim result.verdicts.size <= 1 + Question.all.size
   claim every question: Question {
     every said: Verdict {

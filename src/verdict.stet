@@ -47,11 +47,9 @@ fn product(a: i128, b: i128) -> big.Integer {
 
 pub spec fn Verdict.is_earned(self, before: [Fraction], after: [Fraction]) -> Bool {
   if before.size != after.size { return false }
-  match self {
-    :better => is_beyond_luck(trials_won(before, after), trials_lost(before, after))
-    :worse => is_beyond_luck(trials_lost(before, after), trials_won(before, after))
-    :unclear => true
-  }
+  (wins, losses) = (trials_won(before, after), trials_lost(before, after))
+  (self is :better) == is_beyond_luck(wins, losses)
+    and (self is :worse) == is_beyond_luck(losses, wins)
 }
 
 spec fn trials_won(before: [Fraction], after: [Fraction]) -> Int {
@@ -76,8 +74,8 @@ fn of_score(wins: u16, losses: u16) -> Verdict {
   claim if result is :better { wins >= losses + 6 }
   claim if result is :worse { losses >= wins + 6 }
   claim if wins >= 6 and losses == 0 { result is :better }
-  claim if result is :better { is_beyond_luck(wins, losses) }
-  claim if result is :worse { is_beyond_luck(losses, wins) }
+  claim (result is :better) == is_beyond_luck(wins, losses)
+  claim (result is :worse) == is_beyond_luck(losses, wins)
 
   // A lead is never overlooked once it's past two standard deviations.
   spec lead = (Int(wins) - losses).abs() - 1
