@@ -77,24 +77,17 @@ fn of_score(wins: u16, losses: u16) -> Verdict {
   claim (result is :better) == is_beyond_luck(wins, losses)
   claim (result is :worse) == is_beyond_luck(losses, wins)
 
-  // A lead is never overlooked once it's past two standard deviations.
-  spec lead = (Int(wins) - losses).abs() - 1
-  claim if lead > 0 and lead * lead >= 4 * (wins + losses) { result is not :unclear }
-
-  proof clear_leads_are_beyond_luck()
-  if is_clear_lead(wins, losses) { return :better }
-  if is_clear_lead(losses, wins) { :worse } else { :unclear }
+  tosses = Int(wins) + losses
+  most_by_luck = luck.most_wins[tosses]
+  proof only_more_are_beyond_luck(most_by_luck, wins, tosses)
+  proof only_more_are_beyond_luck(most_by_luck, losses, tosses)
+  if wins > most_by_luck { return :better }
+  if losses > most_by_luck { :worse } else { :unclear }
 }
 
 // Draws don't count, and the wins and the losses are each a u16.
 const most_tosses = 2 * 65_535
 type Tosses = Int where 0 <= it <= most_tosses
-
-// This is the normal approximation with a continuity correction. 3.85 is 1.96 squared, rounded up.
-fn is_clear_lead(wins: Tosses, losses: Tosses) -> Bool {
-  lead = wins - losses - 1
-  lead > 0 and 100 * lead * lead >= 385 * (wins + losses)
-}
 
 // A fair coin would win this often, or more, at most one time in forty.
 spec fn is_beyond_luck(wins: Int, losses: Int) -> Bool {

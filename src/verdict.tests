@@ -5,10 +5,13 @@ test of_score {
   8, 2           => :unclear
   9, 1           => :better
   1, 9           => :worse
+  12, 5          => :unclear
+  13, 4          => :better
   503, 497       => :unclear
   531, 469       => :unclear
   532, 468       => :better
-  33_019, 32_516 => :unclear
+  33_018, 32_517 => :unclear
+  33_019, 32_516 => :better
   33_020, 32_515 => :better
   65_535, 65_535 => :unclear
 }

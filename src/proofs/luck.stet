@@ -1,61 +1,81 @@
-// Why the sign test's approximation is safe for every number of trials. The build walks down
-// Pascal's triangle along the edge of the clear leads, keeping a bound on the chance of being past
-// that edge. The walk is proved, so its answer is a fact about the exact chances.
+// The sign test's table. The build walks down Pascal's triangle along the edge of what luck
+// explains, keeping bounds on the chance of being past that edge. The walk is proved, so its table
+// is a fact about the exact chances.
 
 part of verdict
 
 // Chances are counted in these units, and rounded outward.
-const certain: i128 = 1 << 64
+const certain: i128 = 1 << 96
 
-// A proof sees only a constant's value and its type, so the type carries what the walk showed.
-type Checked { tosses: Tosses }
-  claim is_safe_up_to(@tosses)
+// For each number of tosses, the most wins that luck explains. A proof sees only a constant's value
+// and its type, so the type carries what the walk showed.
+type Luck { most_wins: List<Tosses> }
+  claim @most_wins.size == most_tosses + 1
+  claim every tosses, wins in @most_wins { is_edge(wins, tosses) }
 
-const checked: Checked = walk_edge()
+const luck: Luck = walk_edge()
 
-proof fn clear_leads_are_beyond_luck() {
-  claim is_safe_up_to(most_tosses)
-
-  prove checked.tosses == most_tosses
+spec fn is_edge(wins: Int, tosses: Int) -> Bool {
+  0 <= wins <= tosses <= most_tosses
+    and not is_beyond_luck(wins, tosses - wins)
+    and is_beyond_luck(wins + 1, tosses - wins - 1)
+    and needs_six(wins, tosses)
 }
 
-spec fn is_safe_up_to(most: Int) -> Bool {
-  every wins in 0..=most_tosses {
-    every losses in 0..=most_tosses {
-      if wins + losses <= most and is_clear_lead(wins, losses) { is_beyond_luck(wins, losses) }
-    }
-  }
+// Any more wins are a lead of six or more, and winning every one of six or more is enough.
+fn needs_six(wins: Tosses, tosses: Tosses) -> Bool {
+  if tosses < 6 { wins == tosses } else { wins < tosses and wins + 1 >= tosses - (wins + 1) + 6 }
 }
 
-// The most wins that aren't a clear lead, with bounds on the chance of getting exactly that many,
-// and of getting more.
-type Edge { wins: Tosses, tosses: Tosses, least: i128, most: i128, beyond: i128 }
+// Some number of wins, with bounds on the chance of getting exactly that many, and of getting more.
+type Edge {
+  wins: Tosses,
+  tosses: Tosses,
+  least: i128,
+  most: i128,
+  least_beyond: i128,
+  most_beyond: i128,
+}
 
 spec fn Edge.is_bounded(self) -> Bool {
   exactly = certain * ways_to_get(@wins, @tosses)
+  beyond = certain * ways_to_reach(@wins + 1, @tosses)
   @wins <= @tosses
     and 0 <= @least
     and @least * pow2(@tosses) <= exactly <= @most * pow2(@tosses)
-    and certain * ways_to_reach(@wins + 1, @tosses) <= @beyond * pow2(@tosses)
+    and @least_beyond * pow2(@tosses) <= beyond <= @most_beyond * pow2(@tosses)
 }
 
-// Stops at the first row that it can't show to be safe.
-fn walk_edge() -> Checked {
-  var edge = Edge { wins: 0, tosses: 0, least: certain, most: certain, beyond: 0 }
-  while edge.tosses < most_tosses {
-    // The bounds are true of this row, and every row so far is safe.
-    invariant edge.is_bounded() and is_safe_up_to(edge.tosses)
+// The bounds are tight enough to show that this is the edge.
+fn Edge.is_settled(self) -> Bool {
+  40 * @most_beyond <= certain < 40 * (@least_beyond + @least) and needs_six(@wins, @tosses)
+}
 
-    losses = edge.tosses - edge.wins
-    edge = if is_clear_lead(edge.wins + 1, losses) { edge.after_loss() } else { edge.after_win() }
-    if 40 * edge.beyond > certain or is_clear_lead(edge.wins, edge.tosses - edge.wins) {
-      return Checked { tosses: edge.tosses - 1 }
-    }
-
-    proof row_is_safe(edge)
+// This runs in the build, so its panic could only stop that.
+fn walk_edge() -> Luck {
+  var edge = Edge {
+    wins: 0,
+    tosses: 0,
+    least: certain,
+    most: certain,
+    least_beyond: 0,
+    most_beyond: 0,
   }
 
-  Checked { tosses: most_tosses }
+  var most_wins: List<Tosses> = [0]
+  while edge.tosses < most_tosses {
+    // The bounds are true of this row, and the table is right so far.
+    invariant edge.is_bounded() and most_wins.size == edge.tosses + 1
+    invariant every tosses, wins in most_wins { is_edge(wins, tosses) }
+
+    unmoved = edge.after_loss()
+    edge = if unmoved.is_settled() { unmoved } else { edge.after_win() }
+    if not edge.is_settled() { panic("the bounds are too loose to find the edge") }
+    proof settled_is_edge(edge)
+    most_wins.push(edge.wins)
+  }
+
+  Luck { most_wins }
 }
 
 fn Edge.after_loss(self) -> Edge {
@@ -76,9 +96,11 @@ fn Edge.after_loss(self) -> Edge {
     @least,
     @most,
   )
-  beyond = @beyond + @most / 2 + 1
-  prove (2 * beyond) * pow2(@tosses) >= (2 * @beyond + @most) * pow2(@tosses)
-  Edge { wins: @wins, tosses, least, most, beyond }
+  least_beyond = @least_beyond + @least / 2
+  most_beyond = @most_beyond + @most / 2 + 1
+  prove (2 * least_beyond) * pow2(@tosses) <= (2 * @least_beyond + @least) * pow2(@tosses)
+  prove (2 * most_beyond) * pow2(@tosses) >= (2 * @most_beyond + @most) * pow2(@tosses)
+  Edge { wins: @wins, tosses, least, most, least_beyond, most_beyond }
 }
 
 fn Edge.after_win(self) -> Edge {
@@ -99,9 +121,12 @@ fn Edge.after_win(self) -> Edge {
     @least,
     @most,
   )
-  beyond = @beyond + @most / 2 + 1 - least
-  prove (2 * beyond) * pow2(@tosses) >= (2 * @beyond + @most - 2 * least) * pow2(@tosses)
-  Edge { wins, tosses, least, most, beyond }
+  least_beyond = @least_beyond + @least / 2 - most
+  most_beyond = @most_beyond + @most / 2 + 1 - least
+  prove (2 * least_beyond) * pow2(@tosses)
+    <= (2 * @least_beyond + @least - 2 * most) * pow2(@tosses)
+  prove (2 * most_beyond) * pow2(@tosses) >= (2 * @most_beyond + @most - 2 * least) * pow2(@tosses)
+  Edge { wins, tosses, least, most, least_beyond, most_beyond }
 }
 
 spec fn ways_to_get(wins: Int, tosses: Int) -> Int {
@@ -151,16 +176,22 @@ proof fn rescaled(
   prove least * outcomes * times <= certain * ways * times <= most * outcomes * times
 }
 
-proof fn row_is_safe(edge: Edge) {
-  require edge.is_bounded() and is_safe_up_to(edge.tosses - 1)
-  require 40 * edge.beyond <= certain and not is_clear_lead(edge.wins, edge.tosses - edge.wins)
-  claim is_safe_up_to(edge.tosses)
+proof fn settled_is_edge(edge: Edge) {
+  require edge.is_bounded() and edge.is_settled()
+  claim is_edge(edge.wins, edge.tosses)
 
-  prove 40 * edge.beyond * pow2(edge.tosses) <= certain * pow2(edge.tosses)
-  prove every wins in 0..=edge.tosses {
-    if is_clear_lead(wins, edge.tosses - wins) { is_beyond_luck(wins, edge.tosses - wins) }
-  } by {
-    more_wins_are_rarer(edge.wins + 1, wins, edge.tosses)
+  prove 40 * edge.most_beyond * pow2(edge.tosses) <= certain * pow2(edge.tosses)
+  prove certain * pow2(edge.tosses) < 40 * (edge.least_beyond + edge.least) * pow2(edge.tosses)
+}
+
+proof fn only_more_are_beyond_luck(edge: Int, wins: Int, tosses: Int) {
+  require is_edge(edge, tosses)
+  claim is_beyond_luck(wins, tosses - wins) == (wins > edge)
+
+  if wins > edge {
+    more_wins_are_rarer(edge + 1, wins, tosses)
+  } else {
+    more_wins_are_rarer(wins, edge, tosses)
   }
 }
 
