@@ -24,6 +24,13 @@ pub fn Comparison.new(truth: Truth, event: Event, reading: Reading) -> Compariso
   claim result.suspects.sum(suspect => suspect.caused) == result.total_caused == truth.total(event)
   claim result.total_samples == reading.samples.values().sum()
 
+  // No instruction that was blamed is left out, however innocent it is.
+  claim every address in 0..truth.rows.size {
+    if reading.samples.get(Address.wrap(address)) is some(samples) and samples > 0 {
+      result.suspects.any(suspect => suspect.address == address)
+    }
+  }
+
   var suspects = List<Suspect>()
   for at in 0..truth.rows.size {
     address = Address(at)

@@ -83,7 +83,13 @@ spec fn shows_total(row: [Text], outcome: Outcome, event: Event, reading: Readin
     and row[0] == event.name
     and row[1] == decimal_with_commas(events.count_in(outcome.steps, event))
     and row[2] == estimate.total_text(reading, outcome.elapsed_cycles)
-    and (outcome.had_a_turn(event) or says_unmeasured(row, 2))
+    and if outcome.had_a_turn(event) {
+      row.size == 7
+        and row[5] == decimal_with_commas(reading.samples.values().sum())
+        and row[6] == decimal_with_commas(reading.lost)
+    } else {
+      says_unmeasured(row, 2)
+    }
 }
 
 // The row ends with that word, so no number stands beside it.
