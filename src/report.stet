@@ -10,7 +10,7 @@ import ./events { Event }
 import ./isa { Program }
 import ./session { Outcome, Plan }
 import ./truth
-import ./verdict { Verdict }
+import ./verdict
 
 const bar_width = 10
 
@@ -263,15 +263,16 @@ fn findings_for(outcome: Outcome, event: Event) -> Findings {
   }
 
   // A column says just what the sign test makes of its own two methods' trials.
-  claim result.verdicts.size <= 1 + Question.all.size
-  claim every question: Question {
-    every said: Verdict {
-      if result.verdicts.get(1 + Int(question)) == said.wording {
-        said.is_earned(
-          trial_errors(outcome, question.before, event),
-          trial_errors(outcome, question.after, event),
-        )
-      }
+  spec is_compared = why_not_compared(outcome, event) is none
+  claim result.verdicts.size == 1 + if is_compared { Question.all.size } else { 1 }
+  claim if not is_compared { result.verdicts.get(1) == why_not_compared(outcome, event) }
+  claim if is_compared {
+    every question: Question {
+      verdict.says_result(
+        result.verdicts[1 + Int(question)],
+        trial_errors(outcome, question.before, event),
+        trial_errors(outcome, question.after, event),
+      )
     }
   }
 
@@ -293,6 +294,12 @@ fn findings_for(outcome: Outcome, event: Event) -> Findings {
 fn why_not_compared(outcome: Outcome, event: Event) -> Text? {
   claim (result == "unmeasured") == not outcome.had_a_turn(event)
   claim result is none | some("unmeasured" | "no events" | "no samples")
+  claim if result == "no events" { outcome.truth.total(event) == 0 }
+  claim if result == "no samples" {
+    every method: Method {
+      every reading in outcome.trials(method, event) { reading.samples.is_empty() }
+    }
+  }
 
   estimated = estimate.total(outcome.trials(:plain, event)[0], outcome.elapsed_cycles)
   if estimated is :unmeasured { return estimated.shown() }

@@ -45,7 +45,14 @@ fn product(a: i128, b: i128) -> big.Integer {
   big.Integer.from_i128(a).mul(big.Integer.from_i128(b))
 }
 
-pub spec fn Verdict.is_earned(self, before: [Fraction], after: [Fraction]) -> Bool {
+// This has its own copy of the words, so that a slip in the table above can't change both.
+pub spec fn says_result(cell: [u8], before: [Fraction], after: [Fraction]) -> Bool {
+  (cell == "better" and Verdict.better.is_earned(before, after))
+    or (cell == "worse" and Verdict.worse.is_earned(before, after))
+    or (cell == "no clear change" and Verdict.unclear.is_earned(before, after))
+}
+
+spec fn Verdict.is_earned(self, before: [Fraction], after: [Fraction]) -> Bool {
   if before.size != after.size { return false }
   (wins, losses) = (trials_won(before, after), trials_lost(before, after))
   (self is :better) == is_beyond_luck(wins, losses)
