@@ -59,6 +59,12 @@ test "the predictor takes two surprises to change a firm mind" {
     == [1, 0, 0, 0, 1, 1, 0, 0, 1, 0]
 }
 
+test "branches that are 256 addresses apart share a predictor" {
+  var predictor = Predictor {}
+  expect predictor.mispredicts(7, true)
+  expect not predictor.mispredicts(7 + 256, true) and predictor.mispredicts(7 + 128, true)
+}
+
 test "interrupts are held from the end of lock until the end of unlock" {
   steps = finish("nop / lock / lock / nop / unlock / halt").steps
   expect steps.map(step => step.is_locked) == [false, true, true, true, false, false]

@@ -114,6 +114,32 @@ test "the printed report is true of any program" (scene: Scene) {
   }
 }
 
+// Returns the address of the instruction that the line which starts this way names.
+fn named_by(lines: [Text], start: Str) -> Int? {
+  line = try lines.first_where(found => found.starts_with(start))
+  line.trim_prefix(start).cut(':').0.to_int()
+}
+
+test "the sentences on who's blamed agree with the profile above them" (scene: Scene) {
+  program = program_from(scene.seed)
+  plan = Plan { ..scene.plan(), events: [:cycles] }
+  outcome = session.run(program, plan)
+  lines = table_in(render(program, plan, outcome, View { method: scene.method, top: 1 }), "CYCLES")
+
+  reading = outcome.trials(scene.method, :cycles)[0]
+  rows = List.filled_by(program.size, at => {
+    (outcome.truth.count(:cycles, u16(at)), reading.samples.get(u16(at)) else 0)
+  })
+
+  most_caused = rows.map(row => row.0).max() else 0
+  most_samples = rows.map(row => row.1).max() else 0
+  is_mistaken = not rows.has((most_caused, most_samples))
+  expect named_by(lines, "The samples blame `").map(at => rows[at].1)
+    == if is_mistaken { most_samples } else { none }
+  expect named_by(lines, "The real leader is `").map(at => rows[at].0)
+    == if is_mistaken { most_caused } else { none }
+}
+
 // Half of the total difference between the two profiles' shares.
 fn misplaced(outcome: Outcome, event: Event, reading: Reading) -> F64 {
   if reading.samples.is_empty() { return 1.0 }
