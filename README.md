@@ -33,7 +33,7 @@ More to try:
     tmp/skid run --help
 
 A program runs until it halts, or for `--limit` instructions. The exit code is 1 if it divides by
-zero or leaves its code, and 2 for a bad file or option.
+zero or leaves its code, and 2 for a bad file or option, or output that can't be written.
 
 ## The counters
 The events are cycles, instructions, loads, stores, misses, branches and mispredicts. All are
@@ -70,7 +70,8 @@ register plus a constant from 0 to 65535, written `r2+8`, `r2`, `8` or `0x8`.
 | 17, 18 | `lock`, `unlock` | Holds interrupts off, or lets them in | 1 |
 
 A miss in the cache, which is direct-mapped with 64 lines of 16 words, costs 40 more cycles. A `jz`
-or `jnz` that its two-bit predictor gets wrong costs 12 more.
+or `jnz` that its two-bit predictor gets wrong costs 12 more. A predictor starts as weakly not
+taken, and branches that are a multiple of 256 addresses apart share one.
 
 A byte program has up to 65,536 instructions of four bytes: the opcode, 16 times ra plus the register
 in x, and the constant or target, low byte first. Addresses count instructions. In assembly, which
@@ -87,23 +88,28 @@ These are proved for every program and setting, in runs that finish:
 - **Turns** follow the rule under Sharing, with never more than two event types on counters. An
   event's count and its time on a counter are those of the instructions that ran during its turns.
 - **Each sample** comes from an overflow of its own, and blames an instruction that ran during the
-  event's turns. A precise one blames the cause. Any other is at least `--skid` after the cause, is
-  never in a locked section, and is past `--skid` plus `--jitter` only while a lock holds it back.
-  Overflows come a period apart, and each is a sample or is reported lost. Which ones are lost, and
-  the random periods and delays within their ranges, are only tested, against a plain model.
+  event's turns. A precise one blames the cause. Any other is at least `--skid` after the cause, and
+  is never in a locked section. Counting only the instructions in the event's turns, it's past
+  `--skid` plus `--jitter` only while a lock holds it back. Overflows come a period apart, and each
+  is a sample or is reported lost. Which ones are lost, as at the end of a turn, and the random
+  periods and delays within their ranges, are only tested, against a plain model.
 - **Each estimate** in the totals and the profiles is worked out as under Estimates, from the
   counter's reading and the clock alone. The truth has a say only in which instructions get a row.
   That nothing outside an event's turns sways the random draws or the losses is only tested.
 - **An event that never had a turn** has `unmeasured`, and no estimate, in its rows of the totals,
   its profile, MISPLACED and REMEDIES.
-- **A remedy is called better** only if a fair coin would win as many of the trials that weren't
-  draws at most one time in forty, and likewise for worse. That holds for any number of trials. It's
-  the level of each verdict by itself, and a report has up to 28. A remedy that wins every one of
-  six or more trials passes the sign test. Measuring a trial's error, which methods each column
-  compares, and that every trial is run with random numbers of its own, are only tested.
+- **A remedy is called better** exactly when a fair coin would win as many of the trials that
+  weren't draws at most one time in forty, and likewise for worse. That holds for any number of
+  trials. It's the level of each verdict by itself, and a report has up to 28. An event that had a
+  turn goes without verdicts only if it never happened, or no trial sampled it. Measuring a trial's
+  error, which methods each column compares, and that every trial is run with random numbers of its
+  own, are only tested.
 - **No bytes can crash** the decoder or the processor. In the counters and the report, overflow and
   indexes are checked at run time, and tested on generated programs and at the largest sizes.
 
-The proofs start from the parsed options, and stop at the cells of the report's rows. Reading the
-options, the percentages and bars, the sentences, and putting the rows into printed tables are only
-tested. Nothing limits memory, which grows with the program's size times `--trials`.
+The proofs start from a run's settings, and stop at the cells of the report's rows. Reading the
+options and making the settings from them, each row's address and assembly, the percentages and
+bars, the sentences, and putting the rows into printed tables are only tested.
+
+Nothing limits memory, which grows with the program's size times `--trials`, and with the length of
+an assembly file. If it runs out, the command stops with no report.

@@ -135,7 +135,7 @@ fn Cache.misses(edit self, word: u16) -> Bool {
   replace(edit @lines[line % cache_lines], line) != line
 }
 
-// A two-bit saturating counter for each branch. At 2 or 3 it predicts that the branch is taken.
+// Two-bit saturating counters, chosen by a branch's address. At 2 or 3, one predicts "taken".
 type Predictor { strengths: [u8; predictor_slots] = [1; predictor_slots] }
   claim every strength in @strengths { strength <= 3 }
 
