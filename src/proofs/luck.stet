@@ -169,9 +169,7 @@ proof fn rescaled(
   claim least * times / divisor * (2 * outcomes) <= certain * next
   claim certain * next <= (most * times / divisor + 1) * (2 * outcomes)
 
-  low = least * times / divisor
   high = most * times / divisor + 1
-  prove low * divisor <= least * times
   prove most * times * outcomes <= high * divisor * outcomes
   prove least * outcomes * times <= certain * ways * times <= most * outcomes * times
 }
@@ -179,9 +177,6 @@ proof fn rescaled(
 proof fn settled_is_edge(edge: Edge) {
   require edge.is_bounded() and edge.is_settled()
   claim is_edge(edge.wins, edge.tosses)
-
-  prove 40 * edge.most_beyond * pow2(edge.tosses) <= certain * pow2(edge.tosses)
-  prove certain * pow2(edge.tosses) < 40 * (edge.least_beyond + edge.least) * pow2(edge.tosses)
 }
 
 proof fn only_more_are_beyond_luck(edge: Int, wins: Int, tosses: Int) {

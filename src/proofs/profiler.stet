@@ -67,6 +67,7 @@ proof fn tick_is_found(
   claim count_in(steps[from..to], :cycles) >= 0
   claim is_one_turn(schedule, seen, steps[from..to], tick < to)
 
+  // The step that the profiler found is the only one in the stretch at which the timer goes off.
   stretch = steps[from..to]
   prove every at in 0..stretch.size {
     schedule.is_tick(seen, stretch, at) == (from + at == tick)
