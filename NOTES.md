@@ -1,19 +1,7 @@
 # Notes
 
 ## Open questions about the spec
-- **Which operations can't an interrupt land inside?** Taken to be any single instruction, however
-  long it takes, and any section between `lock` and `unlock`.
-- **What is "the error" that a remedy should reduce?** Taken to be the share of an event's profile
-  that isn't on the instructions that caused it. The error in each total is shown separately.
-- **Should luck be ruled out for each verdict, or for the whole report?** Taken to be each verdict,
-  at the 5% level. A report has up to 28, so it's likelier than that to have one that's only luck.
-  On a program where 2,000 trials show no effect of a random period on six events, 41 of 300 reports
-  with the usual 10 trials gave it a verdict on one of them. A 5% level for the whole report would
-  take at least 11 trials to give any verdict, and would miss more real effects.
-- **Should memory be limited?** Taken to be no, since the spec gives no sizes. Every trial watches
-  one run, and keeps its samples to the end. A loop through all 65,536 instructions took 2 MB a
-  trial, or 20 MB with `--period 10`, so thousands of trials can use up a machine. Running the
-  trials in groups would bound that, but would run the program again for each group.
+None.
 
 ## Rules that must always hold
 1. The exact profile has every event once, at the instruction that caused it, however I sample.
@@ -23,8 +11,16 @@
 5. An interrupt never lands early, or inside a locked section.
 6. I'm told that a remedy helps only if it won more trials than luck would explain.
 7. No byte program can crash the emulator.
+8. Every overflow caused at the place that I ask about appears exactly once in WENT TO, and every
+   sample that blames it exactly once in CAME FROM, with its true cause.
+9. `explain` and `run` never disagree about the same program and options.
+10. Knowing a sample's true cause never changes an estimate.
 
 ## Other rules
+- The operations that an interrupt can't land inside are any single instruction, however long it
+  takes, and any section between `lock` and `unlock`.
+- The error that a remedy should reduce is the share of an event's profile that isn't on the
+  instructions that caused it. The error in each total is shown separately.
 - A turn counts only if an instruction ran during it.
 - A slice is timed from the end of the instruction at which the last one ended.
 - An event that had a turn, and didn't happen during it, is estimated as 0, however often it
@@ -42,3 +38,13 @@
 - Locks don't nest: one `unlock` ends the section.
 - `jump` counts as a branch, and is never mispredicted. A store can miss, as a load can.
 - `assemble` refuses to overwrite its source.
+- `explain` calls a place of one instruction `address 4`, even if it was given as `4-4` or a label.
+- A place's addresses are decimal digits alone, so `04` is 4, and `+4` and `0x4` are refused.
+- A byte program has no labels. A program that can't be loaded is refused before its place is read.
+- An overflow at the instruction where the counter's earlier interrupt lands is lost as `one was
+  pending`, since an interrupt lands at an instruction's end.
+- A sample is `held` if it's later than the delay drawn for it, even if a larger draw of `--jitter`
+  could have made it as late.
+- An `others` row adds up its instructions' counts and their `held`.
+- The memory that `explain` needs grows with the program's size, and not with its samples or
+  `--trials`.
