@@ -54,7 +54,7 @@ pub type Counter {
   delays: random.Rng,
 
   pub readonly past: ProofOnly<History> = proof_only(History {}),
-  place: ProofOnly<Place> = proof_only(Place {}),
+  cursor: ProofOnly<Cursor> = proof_only(Cursor {}),
 }
   claim @reading.cycles_on == count_in(@past.watched, :cycles)
   claim @reading.counted == count_in(@past.watched, @event)
@@ -62,7 +62,7 @@ pub type Counter {
   claim @past.has_fair_samples(@sampling.setup(@event))
   claim @past.is_tallied_in(@reading)
   claim @past.samples.size + @reading.lost + Int(@interrupt_due is not none) == @past.overflows.size
-  claim if @interrupt_due is some(due) { @place.is_pending(@past, @sampling.setup(@event), due) }
+  claim if @interrupt_due is some(due) { @cursor.is_pending(@past, @sampling.setup(@event), due) }
 
 // No overflow has been skipped.
 pub spec fn Counter.is_caught_up(self) -> Bool {
@@ -74,10 +74,10 @@ pub spec fn Counter.is_caught_up(self) -> Bool {
 // It can go on from this step, since any interrupt that's pending hasn't landed before it.
 pub spec fn Counter.is_at(self, batch: Batch, step: Int) -> Bool {
   due = @interrupt_due else return true
-  @place.end == step and @mirrors(batch, due) and history.are_locked(batch.steps, due, step)
+  @cursor.end == step and @mirrors(batch, due) and history.are_locked(batch.steps, due, step)
 }
 
-pub spec fn Counter.is_between_batches(self) -> Bool { @is_stopped() or @place.end == 0 }
+pub spec fn Counter.is_between_batches(self) -> Bool { @is_stopped() or @cursor.end == 0 }
 
 pub spec fn Counter.is_stopped(self) -> Bool { @interrupt_due is none }
 
@@ -123,12 +123,12 @@ pub fn Counter.watch(edit self, batch: Batch, from: Size, to: Size) {
   @reading.counted += end - start
   @reading.cycles_on += batch.count_before(:cycles, to) - batch.count_before(:cycles, from)
   @past = proof_only(History { ..@past, watched: @past.watched + batch.steps[from..to] })
-  @place = proof_only(Place { ..@place, end: to })
+  @cursor = proof_only(Cursor { ..@cursor, end: to })
 
   var next_overflow = start + @until_overflow
   while next_overflow <= end {
     invariant @is_like(old self) and @past.watched == earlier + batch.steps[from..to]
-    invariant @place.end == to and @mirrors(batch, @interrupt_due else to)
+    invariant @cursor.end == to and @mirrors(batch, @interrupt_due else to)
     invariant next_overflow > start and @past.last_overflow() <= end - uncounted
 
     // The next overflow is one period after the last, in whichever batch or turn that was.
@@ -152,7 +152,7 @@ pub fn Counter.end_batch(edit self, batch: Batch) {
 
   proof if @interrupt_due is some(due) { locks_are_mirrored(self, batch, due, batch.steps.size) }
   @interrupt_due = @interrupt_due.map(due => batch.landing(due) - batch.steps.size)
-  @place = proof_only(Place { ..@place, end: 0 })
+  @cursor = proof_only(Cursor { ..@cursor, end: 0 })
 }
 
 // Ends the event's turn. An interrupt that's still on its way never arrives.
@@ -176,14 +176,14 @@ fn Counter.next_period(edit self) -> Int {
 fn Counter.overflow(edit self, batch: Batch, cause: Size, nth: ProofOnly<Int>) {
   proved require @mirrors(batch, @interrupt_due else cause) and @mirrors(batch, cause)
   proved require @sampling.setup(@event).may_follow(@past.overflows, nth)
-  proved require history.is_cause(@past.watched, @event, nth, @place.position(@past, cause))
+  proved require history.is_cause(@past.watched, @event, nth, @cursor.position(@past, cause))
 
   claim @past.watched == old @past.watched and @past.overflows == old @past.overflows + [nth]
-  claim @place.end == old @place.end and @mirrors(batch, @interrupt_due else cause)
+  claim @cursor.end == old @cursor.end and @mirrors(batch, @interrupt_due else cause)
 
   @deliver_before(batch, cause)
   spec overflow = @past.overflows.size
-  spec at = @place.position(@past, cause)
+  spec at = @cursor.position(@past, cause)
   @past = proof_only(History { ..@past, overflows: @past.overflows + [nth] })
   if @sampling.method.is_precise {
     address = batch.steps[cause].address
@@ -196,7 +196,7 @@ fn Counter.overflow(edit self, batch: Batch, cause: Size, nth: ProofOnly<Int>) {
     )
   } else if @interrupt_due is none {
     @interrupt_due = cause + @sampling.skid + @delays.between(0, @sampling.jitter)
-    @place = proof_only(Place { ..@place, overflow, cause: at })
+    @cursor = proof_only(Cursor { ..@cursor, overflow, cause: at })
   } else {
     @reading.lost += 1  // A counter can have only one interrupt pending.
   }
@@ -204,10 +204,10 @@ fn Counter.overflow(edit self, batch: Batch, cause: Size, nth: ProofOnly<Int>) {
 
 // Takes the pending interrupt's sample, if it lands before this step.
 fn Counter.deliver_before(edit self, batch: Batch, step: Size) {
-  proved require step <= @place.end and @mirrors(batch, @interrupt_due else step)
+  proved require step <= @cursor.end and @mirrors(batch, @interrupt_due else step)
 
   claim @past.watched == old @past.watched and @past.overflows == old @past.overflows
-  claim @place == old @place
+  claim @cursor == old @cursor
   claim if @interrupt_due is some(due) {
     due == old @interrupt_due and history.are_locked(batch.steps, due, step)
   }
@@ -219,9 +219,9 @@ fn Counter.deliver_before(edit self, batch: Batch, step: Size) {
   proof locks_are_mirrored(self, batch, due, landing)
   address = batch.steps[landing].address
   spec sample = Sample {
-    overflow: @place.overflow,
-    cause: @place.cause,
-    landing: @place.position(@past, landing),
+    overflow: @cursor.overflow,
+    cause: @cursor.cause,
+    landing: @cursor.position(@past, landing),
     address,
   }
 

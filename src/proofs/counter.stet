@@ -3,15 +3,15 @@
 part of counter
 
 // Ties the current batch and the pending interrupt to the history.
-spec data Place {
+spec data Cursor {
   end: Int = 0,  // Where in the batch the watched steps end.
   overflow: Int = 0,
   cause: Int = 0,
 }
 
-spec fn Place.position(self, past: History, step: Int) -> Int { past.watched.size - @end + step }
+spec fn Cursor.position(self, past: History, step: Int) -> Int { past.watched.size - @end + step }
 
-spec fn Place.is_pending(self, past: History, setup: Setup, due: Int) -> Bool {
+spec fn Cursor.is_pending(self, past: History, setup: Setup, due: Int) -> Bool {
   0 <= @overflow < past.overflows.size
     and (every sample in past.samples { sample.overflow < @overflow })
     and history.is_cause(past.watched, setup.event, past.overflows[@overflow], @cause)
@@ -22,18 +22,18 @@ spec fn Place.is_pending(self, past: History, setup: Setup, due: Int) -> Bool {
 
 // From this step of the batch on, the watched steps are the batch's.
 spec fn Counter.mirrors(self, batch: Batch, first: Int) -> Bool {
-  0 <= @place.end <= batch.steps.size and every at in first..@place.end {
+  0 <= @cursor.end <= batch.steps.size and every at in first..@cursor.end {
     0 <= at
-      and 0 <= @place.position(@past, at)
-      and @past.watched[@place.position(@past, at)] == batch.steps[at]
+      and 0 <= @cursor.position(@past, at)
+      and @past.watched[@cursor.position(@past, at)] == batch.steps[at]
   }
 }
 
 proof fn locks_are_mirrored(counter: Counter, batch: Batch, from: Int, to: Int) {
-  require counter.mirrors(batch, from) and to <= counter.place.end
+  require counter.mirrors(batch, from) and to <= counter.cursor.end
   require history.are_locked(batch.steps, from, to)
 
-  spec offset = counter.place.position(counter.past, 0)
+  spec offset = counter.cursor.position(counter.past, 0)
   claim history.are_locked(counter.past.watched, offset + from, offset + to)
 
   prove every at in offset + from..offset + to {
