@@ -23,9 +23,15 @@ pub SyntaxError is Shown {
 }
 
 type Statement { line_number: Int, text: Str }
-type Labels = Map<Text, Int>
 
-pub fn assemble(source: Str) -> isa.Program {
+// Each label's address. One that comes after the last instruction has the program's size.
+pub type Labels = Map<Text, Int>
+
+pub data Labeled { program: isa.Program, labels: Labels }
+
+pub fn assemble(source: Str) -> isa.Program { assemble_labeled(source).program }
+
+pub fn assemble_labeled(source: Str) -> Labeled {
   var labels = Labels(), statements = List<Statement>()
   for index, line in source.lines() {
     line_number = index + 1
@@ -39,11 +45,13 @@ pub fn assemble(source: Str) -> isa.Program {
     if not text.is_empty() { statements.push(Statement { line_number, text }) }
   }
 
-  isa.program_of(statements.map(statement => {
+  program = isa.program_of(statements.map(statement => {
     parse_instruction(statement.text, labels) catch problem {
       fail SyntaxError { line_number: statement.line_number, problem }
     }
   }))
+
+  Labeled { program, labels }
 }
 
 // Returns a line's label and its instruction, without its comment.
