@@ -7,6 +7,8 @@ import ./batch { Batch }
 import ./events { Event, Step, count_in, event_count }
 import ./history { History, Sample, Setup }
 import ./isa { Address }
+import ./ledger { Ledger, Loss }
+import ./places { Place }
 
 // The processor's counters and its timer are 48 bits wide.
 pub type Interval = Int where 1 <= it <= 1 << 47
@@ -53,6 +55,9 @@ pub type Counter {
   periods: random.Rng,
   delays: random.Rng,
 
+  // Only `explain` keeps one. It's boxed so that the many counters of `run` stay small.
+  pub readonly ledger: Box<Ledger>?,
+
   pub readonly past: ProofOnly<History> = proof_only(History {}),
   cursor: ProofOnly<Cursor> = proof_only(Cursor {}),
 }
@@ -91,7 +96,7 @@ pub spec fn Counter.continues(self, earlier: Counter, steps: [Step]) -> Bool {
   @is_like(earlier) and @is_caught_up() and @past.watched == earlier.past.watched + steps
 }
 
-pub fn Counter.new(event: Event, sampling: Sampling) -> Counter {
+pub fn Counter.new(event: Event, sampling: Sampling, place: Place? = none) -> Counter {
   claim result.event == event and result.sampling == sampling and result.past.watched == []
   claim result.is_caught_up() and result.is_stopped()
 
@@ -106,6 +111,7 @@ pub fn Counter.new(event: Event, sampling: Sampling) -> Counter {
     until_overflow,
     periods,
     delays: random.stream(sampling.seed, stream + 1),
+    ledger: place.map(here => Box.of(Ledger(here))),
   }
 }
 
@@ -122,6 +128,7 @@ pub fn Counter.watch(edit self, batch: Batch, from: Size, to: Size) {
 
   @reading.counted += end - start
   @reading.cycles_on += batch.count_before(:cycles, to) - batch.count_before(:cycles, from)
+  if edit @ledger is some(ledger) { ledger.count(@event, batch.steps[from..to]) }
   @past = proof_only(History { ..@past, watched: @past.watched + batch.steps[from..to] })
   @cursor = proof_only(Cursor { ..@cursor, end: to })
 
@@ -151,16 +158,21 @@ pub fn Counter.end_batch(edit self, batch: Batch) {
   claim @continues(old self, []) and @is_between_batches()
 
   proof if @interrupt_due is some(due) { locks_are_mirrored(self, batch, due, batch.steps.size) }
+  if edit @ledger is some(ledger) and @interrupt_due is some(due) and batch.landing(due) > due {
+    ledger.hold()
+  }
+
   @interrupt_due = @interrupt_due.map(due => batch.landing(due) - batch.steps.size)
   @cursor = proof_only(Cursor { ..@cursor, end: 0 })
 }
 
 // Ends the event's turn. An interrupt that's still on its way never arrives.
-pub fn Counter.stop(edit self) {
+pub fn Counter.stop(edit self, loss: Loss) {
   claim @is_like(old self) and @past == old @past and @is_stopped()
   claim @is_caught_up() == (old self).is_caught_up()
 
   if @interrupt_due.take() is not none { @reading.lost += 1 }
+  if edit @ledger is some(ledger) { ledger.cancel(loss) }
 }
 
 fn Counter.next_period(edit self) -> Int {
@@ -185,8 +197,10 @@ fn Counter.overflow(edit self, batch: Batch, cause: Size, nth: ProofOnly<Int>) {
   spec overflow = @past.overflows.size
   spec at = @cursor.position(@past, cause)
   @past = proof_only(History { ..@past, overflows: @past.overflows + [nth] })
+  if edit @ledger is some(ledger) { ledger.overflow(batch.steps[cause].address) }
   if @sampling.method.is_precise {
     address = batch.steps[cause].address
+    if edit @ledger is some(ledger) { ledger.land(address) }
     take_sample(
       edit @reading,
       edit @past,
@@ -233,6 +247,10 @@ fn Counter.deliver_before(edit self, batch: Batch, step: Size) {
     proof_only(@sampling.setup(@event)),
   )
   @interrupt_due = none
+  if edit @ledger is some(ledger) {
+    if landing > due { ledger.hold() }
+    ledger.land(address)
+  }
 }
 
 fn take_sample(

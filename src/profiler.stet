@@ -158,7 +158,7 @@ fn rotate(edit counting: Deque<Counter>, edit waiting: Deque<Counter>) {
 
   incoming = waiting.pop_front() else return
   var outgoing = counting.pop_front() else panic("an event only waits if the counters are busy")
-  outgoing.stop()
+  outgoing.stop(:turn_ended)
   waiting.push_back(outgoing)
   counting.push_back(incoming)
 }
@@ -171,7 +171,7 @@ pub fn Profiler.finish(take self) -> Map<Event, Reading> {
   Profiler { counting, waiting, .. } = take self
   var counters = counting.into_list() + waiting.into_list(), readings = Map<Event, Reading>()
   for edit counter in counters {
-    counter.stop()
+    counter.stop(:program_ended)
     proof gives_its_reading(task, counter, seen)
     readings[counter.event] = counter.reading
   }
