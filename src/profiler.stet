@@ -6,6 +6,8 @@ import ./batch { Batch }
 import ./counter { Counter, Interval, Reading, Sampling }
 import ./events { Event, EventChoice, Step, count_in }
 import ./history
+import ./ledger { Ledger }
+import ./places { Place }
 import ./turns { Schedule }
 
 pub const counter_count = 2
@@ -33,7 +35,13 @@ pub spec fn Task.gives(self, reading: Reading, event: Event, steps: [Step]) -> B
   history.is_reading_of(reading, @sampling.setup(event), @schedule.watched(event, steps))
 }
 
-pub fn Profiler.new(chosen: EventChoice, slice_cycles: Interval, sampling: Sampling) -> Profiler {
+// If there's a place, each counter keeps a ledger for it.
+pub fn Profiler.new(
+  chosen: EventChoice,
+  slice_cycles: Interval,
+  sampling: Sampling,
+  place: Place? = none,
+) -> Profiler {
   spec task = Task { schedule: Schedule { chosen, slice_cycles }, sampling }
   claim result.task == task and result.seen == []
 
@@ -49,7 +57,7 @@ pub fn Profiler.new(chosen: EventChoice, slice_cycles: Interval, sampling: Sampl
     }
 
     edit queue = if counting.size < counter_count { counting } else { waiting }
-    queue.push_back(Counter(event, sampling))
+    queue.push_back(Counter(event, sampling, place))
   }
 
   Profiler { counting, waiting, slice_cycles, until_tick: slice_cycles, task: proof_only(task) }
@@ -163,18 +171,23 @@ fn rotate(edit counting: Deque<Counter>, edit waiting: Deque<Counter>) {
   counting.push_back(incoming)
 }
 
-// Returns a reading for each event that was chosen.
-pub fn Profiler.finish(take self) -> Map<Event, Reading> {
-  claim every event, reading in result { @task.gives(reading, event, @seen) }
+pub data Results {
+  readings: Map<Event, Reading> = Map(),  // For each event that was chosen.
+  ledgers: Map<Event, Ledger> = Map(),    // Likewise, if it was given a place.
+}
+
+pub fn Profiler.finish(take self) -> Results {
+  claim every event, reading in result.readings { @task.gives(reading, event, @seen) }
 
   spec (task, seen) = (@task, @seen)
   Profiler { counting, waiting, .. } = take self
-  var counters = counting.into_list() + waiting.into_list(), readings = Map<Event, Reading>()
+  var counters = counting.into_list() + waiting.into_list(), results = Results {}
   for edit counter in counters {
     counter.stop(:program_ended)
     proof gives_its_reading(task, counter, seen)
-    readings[counter.event] = counter.reading
+    results.readings[counter.event] = counter.reading
+    if counter.ledger is some(ledger) { results.ledgers[counter.event] = ledger.value }
   }
 
-  readings
+  results
 }

@@ -1,6 +1,14 @@
 import random
 import ./counter { Method }
 import ./events { Step }
+import ./isa { Address }
+import ./ledger { Loss, Tally }
+
+fn results_of(steps: [Step], take profiler: Profiler, batch_size: BatchSize) -> Results {
+  var watcher = profiler
+  for some_steps in steps.chunks(batch_size) { watcher.watch(Batch(some_steps)) }
+  watcher.finish()
+}
 
 fn profile(
   steps: [Step],
@@ -9,9 +17,7 @@ fn profile(
   sampling: Sampling,
   batch_size: BatchSize = 8,
 ) -> Map<Event, Reading> {
-  var profiler = Profiler(chosen, slice, sampling)
-  for some_steps in steps.chunks(batch_size) { profiler.watch(Batch(some_steps)) }
-  profiler.finish()
+  results_of(steps, Profiler(chosen, slice, sampling), batch_size).readings
 }
 
 // Straight-line code in which each step causes one of every event. An underscore is a locked step.
@@ -46,20 +52,35 @@ test "an interrupt on its way is lost at a turn's end, and isn't given to the ne
   expect readings[:misses] == Reading { cycles_on: 2, counted: 2, lost: 2 }
 }
 
-// A plain model, which takes one step and one event at a time.
+test "a turn that ends with the run is what loses its interrupt, if the event leaves its counter" {
+  (sampling, place) = (Sampling { period: 1, skid: 5 }, Place { first: 0, last: 0 })
+  shared = results_of(steps_of(".."), Profiler([:loads, :stores, :misses], 2, sampling, place), 8)
+  expect shared.ledgers[:loads].lost == [0, 1, 0] and shared.ledgers[:stores].lost == [0, 0, 1]
+
+  alone = results_of(steps_of(".."), Profiler([:loads, :stores], 2, sampling, place), 8)
+  expect alone.ledgers[:loads].lost == [0, 0, 1]
+}
+
+type Fate = blamed(address: Address, is_held: Bool) | lost(Loss)
+
+// A plain model, which takes one step and one event at a time, and remembers every one.
 type ModelCounter {
   event: Event,
   periods: random.Rng,
   delays: random.Rng,
   left: Int,
   delay: Int? = none,
+  pending_cause: Address = 0,
   reading: Reading = Reading {},
+  events: List<Address> = [],  // The cause of each.
+  overflows: List<(Address, Fate)> = [],
 }
 
 fn ModelCounter.step(edit self, step: Step, sampling: Sampling) {
   @reading.cycles_on += step.count(:cycles)
   for _ in 0..step.count(@event) {
     @reading.counted += 1
+    @events.push(step.address)
     @left -= 1
     if @left > 0 { continue }
 
@@ -68,10 +89,13 @@ fn ModelCounter.step(edit self, step: Step, sampling: Sampling) {
 
     if sampling.method is :precise | :both {
       @reading.samples.increment(step.address)
+      @overflows.push((step.address, :blamed(step.address, false)))
     } else if @delay is none {
       @delay = sampling.skid + @delays.between(0, sampling.jitter)
+      @pending_cause = step.address
     } else {
       @reading.lost += 1
+      @overflows.push((step.address, :lost(:one_pending)))
     }
   }
 
@@ -79,16 +103,18 @@ fn ModelCounter.step(edit self, step: Step, sampling: Sampling) {
   @delay = delay - 1
   if delay <= 0 and not step.is_locked {
     @reading.samples.increment(step.address)
+    @overflows.push((@pending_cause, :blamed(step.address, delay < 0)))
     @delay = none
   }
 }
 
-fn ModelCounter.cancel(edit self) {
+fn ModelCounter.cancel(edit self, loss: Loss) {
   @reading.lost += Int(@delay is not none)
+  if @delay is not none { @overflows.push((@pending_cause, :lost(loss))) }
   @delay = none
 }
 
-fn model(steps: [Step], chosen: [Event], slice: Int, sampling: Sampling) -> Map<Event, Reading> {
+fn model(steps: [Step], chosen: [Event], slice: Int, sampling: Sampling) -> List<ModelCounter> {
   var queue = chosen.map(event => {
     stream = 14 * Int(sampling.trial) + 2 * Int(event)
     var periods = random.stream(sampling.seed, stream)
@@ -101,14 +127,14 @@ fn model(steps: [Step], chosen: [Event], slice: Int, sampling: Sampling) -> Map<
     for at in 0..min(queue.size, 2) { queue[at].step(step, sampling) }
     since_tick += step.count(:cycles)
     if queue.size > 2 and since_tick >= slice and not step.is_locked {
-      queue[0].cancel()
+      queue[0].cancel(:turn_ended)
       queue = queue[1..] + queue[..1]
       since_tick = 0
     }
   }
 
-  for edit counter in queue { counter.cancel() }
-  Map.of(queue, counter => (counter.event, counter.reading))
+  for edit counter in queue { counter.cancel(:program_ended) }
+  queue
 }
 
 type BatchSize = Int where 1 <= it <= 40
@@ -157,8 +183,54 @@ test "the profiler agrees with a plain model, wherever batches end" (
   scene: Scene,
   size: BatchSize,
 ) {
+  counters = model(scene.steps(), scene.chosen(), scene.slice, scene.sampling())
   expect profile(scene.steps(), scene.chosen(), scene.slice, scene.sampling(), size)
-    == model(scene.steps(), scene.chosen(), scene.slice, scene.sampling())
+    == Map.of(counters, counter => (counter.event, counter.reading))
+}
+
+fn tallied(samples: [(Address, Bool)]) -> ledger.Tallies {
+  Map.of(samples, ((address, _)) => {
+    same = samples.filter(other => other.0 == address)
+    (address, Tally { samples: same.size, held: same.count(other => other.1) })
+  })
+}
+
+type LoopAddress = u16 where it < 11
+
+test "each ledger agrees with the plain model, and changes no reading" (
+  scene: Scene,
+  size: BatchSize,
+  ends: (LoopAddress, LoopAddress),
+) {
+  steps = scene.steps().map(step => Step { ..step, address: step.address % 11 })
+  (first, last) = (min(ends.0, ends.1), max(ends.0, ends.1))
+  profiler = Profiler(scene.chosen(), scene.slice, scene.sampling(), Place { first, last })
+  results = results_of(steps, profiler, size)
+  expect results.readings == profile(steps, scene.chosen(), scene.slice, scene.sampling())
+
+  for counter in model(steps, scene.chosen(), scene.slice, scene.sampling()) {
+    found = results.ledgers[counter.event]
+    from_here = counter.overflows.filter(((cause, _)) => first <= cause <= last)
+    expect found.counted == counter.events.count(cause => first <= cause <= last)
+    expect found.overflows == from_here.size
+    for loss in Loss.all {
+      expect found.lost[Int(loss)] == from_here.count(((_, fate)) => fate == :lost(loss))
+    }
+
+    went_to = from_here.filter_map(((_, fate)) => {
+      if fate is :blamed(address, is_held) { (address, is_held) } else { none }
+    })
+
+    came_from = counter.overflows.filter_map(((cause, fate)) => {
+      if fate is :blamed(address, is_held) and first <= address <= last {
+        (cause, is_held)
+      } else {
+        none
+      }
+    })
+
+    expect found.went_to == tallied(went_to) and found.came_from == tallied(came_from)
+  }
 }
 
 test "the events share exactly two counters' time" (scene: Scene) {

@@ -165,7 +165,7 @@ fn readings_of(
   for Watcher { method, profiler } in take watchers {
     invariant plan.gives_all(readings, steps)
 
-    for event, reading in profiler.finish() {
+    for event, reading in profiler.finish().readings {
       invariant plan.gives_all(readings, steps)
 
       readings.get_or_insert((method, event), []).push(reading)

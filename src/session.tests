@@ -77,7 +77,7 @@ test "each trial has its own reading, from its own random numbers" {
     alone = List.filled_by(4, trial => {
       var watcher = Profiler(plan.events, 500, Sampling { ..sampling, method, trial: u32(trial) })
       for some_steps in steps.chunks(100) { watcher.watch(Batch(some_steps)) }
-      watcher.finish()
+      watcher.finish().readings
     })
 
     for event in plan.events {
