@@ -6,7 +6,9 @@ import ./cpu { Cpu }
 import ./events { Event, EventChoice, Step, count_in }
 import ./history
 import ./isa
+import ./ledger { Ledger }
 import ./machine
+import ./places { Place }
 import ./profiler { Profiler, Task }
 import ./truth { Truth }
 import ./turns { Schedule }
@@ -19,7 +21,11 @@ pub data Plan {
   sampling: Sampling,  // Each trial tries this with every method.
   trials: TrialCount = 1,
   limit: Size? = none,  // The most instructions to run.
+  focus: Focus? = none,
 }
+
+// Asks for just this method's first trial, with a ledger of each event at this place.
+pub data Focus { method: Method, place: Place }
 
 spec fn Plan.schedule(self) -> Schedule {
   Schedule { chosen: @events, slice_cycles: @slice_cycles }
@@ -44,6 +50,7 @@ pub type Outcome {
   pub readonly elapsed_cycles: Int,  // By the clock, which a profiler is free to read.
   pub readonly truth: Truth,
   readings: Readings,
+  pub readonly ledgers: Map<Event, Ledger>,  // It's empty unless the plan has a focus.
   pub readonly plan: ProofOnly<Plan>,
   pub readonly steps: ProofOnly<List<Step>>,  // All that the program ran.
 }
@@ -126,11 +133,13 @@ pub fn run(program: isa.Program, plan: Plan) -> Outcome {
   }
 
   proof machine.steps_are_possible(program, allowed)
+  (readings, ledgers) = results_of(watchers, proof_only(plan), proof_only(processor.model.steps))
   Outcome {
     stop,
     elapsed_cycles,
     truth: exact,
-    readings: readings_of(watchers, proof_only(plan), proof_only(processor.model.steps)),
+    readings,
+    ledgers,
     plan: proof_only(plan),
     steps: proof_only(processor.model.steps),
   }
@@ -146,31 +155,42 @@ spec fn Watcher.has_watched(self, plan: Plan, steps: [Step]) -> Bool {
 fn watchers_for(plan: Plan) -> List<Watcher> {
   claim every watcher in result { watcher.has_watched(plan, []) }
 
-  Method.all.flat_map(method => List.filled_by(plan.trials, trial => {
-    sampling = Sampling { ..plan.sampling, method, trial: u32(trial) }
-    Watcher { method, profiler: Profiler(plan.events, plan.slice_cycles, sampling) }
-  }))
+  if plan.focus is some(focus) { return [watcher_for(plan, focus.method, 0)] }
+  Method.all.flat_map(method => {
+    List.filled_by(plan.trials, trial => watcher_for(plan, method, u32(trial)))
+  })
 }
 
-fn readings_of(
+fn watcher_for(plan: Plan, method: Method, trial: u32) -> Watcher {
+  sampling = Sampling { ..plan.sampling, method, trial }
+  Watcher {
+    method,
+    profiler: Profiler(plan.events, plan.slice_cycles, sampling, plan.focus?.place),
+  }
+}
+
+fn results_of(
   take watchers: List<Watcher>,
   plan: ProofOnly<Plan>,
   steps: ProofOnly<List<Step>>,
-) -> Readings {
+) -> (Readings, Map<Event, Ledger>) {
   proved require every watcher in watchers { watcher.has_watched(plan, steps) }
 
-  claim plan.gives_all(result, steps)
+  claim plan.gives_all(result.0, steps)
 
-  var readings = Readings()
+  var readings = Readings(), ledgers = Map<Event, Ledger>()
   for Watcher { method, profiler } in take watchers {
     invariant plan.gives_all(readings, steps)
 
-    for event, reading in profiler.finish().readings {
+    results = profiler.finish()
+    for event, reading in results.readings {
       invariant plan.gives_all(readings, steps)
 
       readings.get_or_insert((method, event), []).push(reading)
     }
+
+    for event, ledger in results.ledgers { ledgers[event] = ledger }
   }
 
-  readings
+  (readings, ledgers)
 }

@@ -101,3 +101,28 @@ test "a late trial isn't a repeat of an early one" {
   blamed = run(program, plan).trials(:both, :cycles).map(reading => reading.samples.keys())
   expect blamed.size == 300 and Set.of(blamed).size == 300
 }
+
+type Small = Int where 1 <= it <= 60
+type Delay = u32 where it <= 6
+
+test "a focus follows the first trial of a whole run, and changes nothing in it" (
+  method: Method,
+  period: Small,
+  skid: Delay,
+  jitter: Delay,
+  seed: Int,
+) {
+  program = assembly.assemble(source)
+  sampling = Sampling { period, skid, jitter, seed }
+  plan = Plan { events: copy Event.all, slice_cycles: 500, sampling, trials: 2 }
+  whole = run(program, plan)
+  focused =
+    run(program, Plan { ..plan, focus: Focus { method, place: Place { first: 2, last: 4 } } })
+
+  expect whole.ledgers.is_empty() and focused.ledgers.size == Event.all.size
+  expect focused.stop == whole.stop and focused.elapsed_cycles == whole.elapsed_cycles
+  for event in Event.all {
+    expect counts(focused, event) == counts(whole, event)
+    expect focused.trials(method, event) == whole.trials(method, event)[..1]
+  }
+}
