@@ -1,16 +1,21 @@
 import cli
 import io
 import system
-import ./assembly
+import ./assembly { Labeled }
 import ./counter { Interval, Method, Sampling }
+import ./cpu
 import ./events { Event, EventChoice }
+import ./explanation
 import ./isa
+import ./places
 import ./report
 import ./session
 
 // Runs a program on an emulated processor, and sets its sampled profile beside the truth.
 type Command =
   | run(program: cli.File, RunOptions)  // profile a byte program, or assembly if it's named *.asm
+  // trace the blame at an address, a range like 4-9, or a label
+  | explain(program: cli.File, place: Text, RunOptions)
   | assemble(source: cli.File, AssembleOptions)  // turn assembly into a byte program
 
 data RunOptions {
@@ -41,24 +46,37 @@ fn main() -> u8 {
   command = cli.read<Command>("skid") catch e { return cli.report(e) }
   match command {
     :run(file, options) => run(file, options)
+    :explain(file, place, options) => explain(file, place, options)
     :assemble(source, options) => assemble(source, options.out.path())
   }
 }
 
 fn run(file: cli.File, options: RunOptions) -> u8 {
-  program = load(file, file.text().ends_with(".asm")) catch e { return refuse("{e}") }
+  program = load(file, has_assembly_name(file)).program catch e { return refuse("{e}") }
   plan = plan_for(options)
   outcome = session.run(program, plan)
   view = report.View { method: options.method, top: options.top }
-  io.with_stdout(add => add(report.render(program, plan, outcome, view))) catch e {
-    return refuse("{e}")
+  print_report(report.render(program, plan, outcome, view), outcome.stop)
+}
+
+fn explain(file: cli.File, place_text: Str, options: RunOptions) -> u8 {
+  Labeled { program, labels } = load(file, has_assembly_name(file)) catch e { return refuse("{e}") }
+  place = places.parse(place_text, program, labels) catch problem {
+    return refuse("\"{system.unquoted_line(place_text)}\" {problem.message}")
   }
 
-  if outcome.stop is none | some(:halted) { return 0 }
-  io.report(
-    program_faulted,
-    "skid: the program {system.unquoted_line(report.ending(outcome.stop))}",
-  )
+  focus = session.Focus { method: options.method, place }
+  plan = session.Plan { ..plan_for(options), focus }
+  outcome = session.run(program, plan)
+  print_report(explanation.render(plan, focus, outcome), outcome.stop)
+}
+
+// Returns the exit code.
+fn print_report(text: Str, stop: cpu.Stop?) -> u8 {
+  io.with_stdout(add => add(text)) catch e { return refuse("{e}") }
+
+  if stop is none | some(:halted) { return 0 }
+  io.report(program_faulted, "skid: the program {system.unquoted_line(report.ending(stop))}")
 }
 
 fn plan_for(options: RunOptions) -> session.Plan {
@@ -74,7 +92,7 @@ fn plan_for(options: RunOptions) -> session.Plan {
 
 fn assemble(source: cli.File, out: Path) -> u8 {
   {
-    program = load(source, is_assembly: true)
+    program = load(source, is_assembly: true).program
     if io.is_same_file(source.path(), out) { return refuse("--out would overwrite the source") }
     io.save(out, isa.encode(program))
   } catch e {
@@ -90,12 +108,14 @@ LoadError is Shown {
   fn text(self) -> LogLine { @message }
 }
 
-fn load(file: cli.File, is_assembly: Bool) -> isa.Program {
+fn has_assembly_name(file: cli.File) -> Bool { file.text().ends_with(".asm") }
+
+fn load(file: cli.File, is_assembly: Bool) -> Labeled {
   {
     if is_assembly {
-      assembly.assemble(io.read_text(file.path()))
+      assembly.assemble_labeled(io.read_text(file.path()))
     } else {
-      isa.decode(read_program_bytes(file.path()))
+      Labeled { program: isa.decode(read_program_bytes(file.path())), labels: Map() }
     }
   } catch e {
     fail LoadError {

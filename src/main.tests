@@ -188,3 +188,57 @@ test "bad input is refused" with scenarios {
     expect run_command("assemble bad.asm -o out").exit_code == 2 and read_file("out") is none
   })
 }
+
+// Returns an explanation's lines, with a single space between columns.
+fn explanation_of(arguments: Str) -> List<Text> {
+  result = run_command("explain --limit 20000 {arguments}")
+  expect result.exit_code == 0 and result.stderr == ""
+  result.stdout.lines().map(line => line.words().list().join(" "))
+}
+
+test "explain opens as run does, and sums up the place" with scenarios {
+  with_examples(() => {
+    options = "-e misses -e stores --period 10"
+    lines = explanation_of("locked.asm 9 {options}")
+    expect lines[..2] == report_of("locked.asm {options}")[..2]
+    expect lines[2..7] == [
+      "Here: address 9.",
+      "",
+      "HERE exact estimated counted overflows samples own",
+      "misses 0 2,000 0 0 200 0",
+      "stores 0 0 0 0 0 0",
+    ]
+
+    lines_of_loop = explanation_of("lockstep.asm again -e loads -e stores -e misses --period 1")
+    expect lines_of_loop[2] == "Here: addresses 2 to 8."
+    expect lines_of_loop[6..8] == ["stores 0 no samples 0 0 0 0", "misses 1 unmeasured"]
+  })
+}
+
+test "a bad place is refused before the program runs" with scenarios {
+  with_examples(() => {
+    unknown = "isn't an address, a range such as 4-9, or one of the program's labels"
+    write_file("spin.asm", "spin: jump spin\nend:")
+    for (place, problem) in [
+      ("nowhere", unknown),
+      ("-1", unknown),
+      ("1", "goes past the last instruction"),
+      ("end", "is a label that covers no instruction"),
+    ] {
+      expect run_command("explain --limit 9 spin.asm {place}") == refusal("\"{place}\" {problem}")
+    }
+
+    // This has no limit, and would never end.
+    expect run_command("explain spin.asm nowhere").exit_code == 2
+    expect run_command("explain late.asm 9-4") == refusal("\"9-4\" is a backward range")
+    expect run_command("explain none 0") == refusal("none: no such file or folder")
+  })
+}
+
+test "a byte program is explained as its source is, but has no labels" with scenarios {
+  with_examples(() => {
+    expect run_command("assemble late.asm -o late.bin") == CommandResult {}
+    expect explanation_of("late.bin 2-10") == explanation_of("late.asm again")
+    expect run_command("explain --limit 9 late.bin again").exit_code == 2
+  })
+}

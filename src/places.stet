@@ -7,6 +7,12 @@ pub data Place { first: Address, last: Address } where first <= last
 
 pub fn Place.has(self, address: Address) -> Bool { @first <= address <= @last }
 
+pub fn Place.sum(self, count: fn(Address) -> Int) -> Int {
+  var total = 0
+  for address in @first..=@last { total += count(address) }
+  total
+}
+
 pub table Problem | message: LogLine {
   unknown         | "isn't an address, a range such as 4-9, or one of the program's labels"
   backward        | "is a backward range"

@@ -14,7 +14,7 @@ import ./verdict
 
 const bar_width = 10
 
-type Row = List<Text>
+pub type Row = List<Text>
 
 pub data View {
   method: Method,  // The totals and profiles are those of this method's first trial.
@@ -34,7 +34,7 @@ pub fn render(program: Program, plan: Plan, outcome: Outcome, view: View) -> Tex
   sections.join("\n")
 }
 
-fn summary(plan: Plan, outcome: Outcome, method: Method) -> Text {
+pub fn summary(plan: Plan, outcome: Outcome, method: Method) -> Text {
   instructions = quantity(outcome.truth.total(:instructions), "instruction")
   cycles = quantity(outcome.elapsed_cycles, "cycle")
   regularity = if method.is_random { "random around" } else { "fixed at" }
