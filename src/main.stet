@@ -68,7 +68,7 @@ fn explain(file: cli.File, place_text: Str, options: RunOptions) -> u8 {
   focus = session.Focus { method: options.method, place }
   plan = session.Plan { ..plan_for(options), focus }
   outcome = session.run(program, plan)
-  print_report(explanation.render(plan, focus, outcome), outcome.stop)
+  print_report(explanation.render(program, plan, focus, outcome, options.top), outcome.stop)
 }
 
 // Returns the exit code.

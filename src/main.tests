@@ -231,6 +231,7 @@ test "a bad place is refused before the program runs" with scenarios {
     // This has no limit, and would never end.
     expect run_command("explain spin.asm nowhere").exit_code == 2
     expect run_command("explain late.asm 9-4") == refusal("\"9-4\" is a backward range")
+    expect explained(guarded, "7-10") == refusal("\"7-10\" goes past the last instruction")
     expect run_command("explain none 0") == refusal("none: no such file or folder")
   })
 }
@@ -240,5 +241,233 @@ test "a byte program is explained as its source is, but has no labels" with scen
     expect run_command("assemble late.asm -o late.bin") == CommandResult {}
     expect explanation_of("late.bin 2-10") == explanation_of("late.asm again")
     expect run_command("explain --limit 9 late.bin again").exit_code == 2
+  })
+}
+
+const guarded = """
+          set r1, 3
+  again:  add r2, 16
+          div r3, 7
+  guard:  lock
+          load r4, r2
+          store r4, r2
+          unlock
+  tail:   sub r1, 1
+          jnz r1, again
+          halt
+  """
+
+const three_loads = """
+          set r1, 4
+  first:
+  loop:   load r2, 0
+          load r3, 1
+          nop
+          load r4, 2
+          nop
+          nop
+          nop
+  count:  sub r1, 1
+          jnz r1, loop
+          halt
+  """
+
+const faulting = """
+          set r1, 2
+  work:   load r2, r1
+          set r3, 6
+          div r3, r1
+          sub r1, 1
+          jump work
+  """
+
+fn explained(source: Str, arguments: Str) -> CommandResult {
+  write_file("p.asm", source)
+  run_command("explain --limit 20000 p.asm {arguments}")
+}
+
+test "unlock's samples are traced to their causes, in the lock and before it" with scenarios {
+  with_examples(() => {
+    arguments = "6 -e misses -e instructions --period 1 --skid 1"
+    stdout = """
+      The program halted after 26 instructions and 245 cycles.
+      Period: fixed at 1 event. Skid: 1 instruction. Slice: 100,000 cycles.
+      Here: address 6.
+
+      HERE          exact  estimated  counted  overflows  samples  own
+      misses            0          3        0          0        3    0
+      instructions      3          9        3          3        3    0
+
+      MISSES CAME FROM  samples   share  held
+      4: load r4, r2          3  100.0%     3
+
+      INSTRUCTIONS CAME FROM  samples  share  held
+      3: lock                       2  66.7%     2
+      2: div r3, 7                  1  33.3%     1
+
+      INSTRUCTIONS WENT TO   overflows   share  held
+      lost: one was pending          3  100.0%
+
+      """
+    expect explained(guarded, arguments) == CommandResult { stdout }
+  })
+}
+
+test "a label covers up to the next, and its lost overflows are listed" with scenarios {
+  with_examples(() => {
+    arguments = "guard -e cycles -e stores --period 1 --skid 2"
+    stdout = """
+      The program halted after 26 instructions and 245 cycles.
+      Period: fixed at 1 event. Skid: 2 instructions. Slice: 100,000 cycles.
+      Here: addresses 3 to 6.
+
+      HERE    exact  estimated  counted  overflows  samples  own
+      cycles    138        105      138        138        3    1
+      stores      3          0        3          3        0    0
+
+      CYCLES CAME FROM  samples  share  held
+      2: div r3, 7            2  66.7%     2
+      3: lock                 1  33.3%     1
+
+      CYCLES WENT TO         overflows  share  held
+      6: unlock                      1   0.7%     1
+      lost: one was pending        137  99.3%
+
+      STORES WENT TO  overflows   share  held
+      7: sub r1, 1            3  100.0%     0
+
+      """
+    expect explained(guarded, arguments) == CommandResult { stdout }
+  })
+}
+
+test "precise capture blames each cause, and --top gathers the rest" with scenarios {
+  with_examples(() => {
+    arguments = "1-5 -e cycles --period 1 --method precise --top 2"
+    stdout = """
+      The program halted after 26 instructions and 245 cycles.
+      Period: fixed at 1 event. Skid: none, with precise capture. Slice: 100,000 cycles.
+      Here: addresses 1 to 5.
+
+      HERE    exact  estimated  counted  overflows  samples  own
+      cycles    210        210      210        210      210  210
+
+      CYCLES CAME FROM  samples  share  held
+      4: load r4, r2        126  60.0%     0
+      2: div r3, 7           72  34.3%     0
+      3 others               12   5.7%     0
+
+      CYCLES WENT TO  overflows  share  held
+      4: load r4, r2        126  60.0%     0
+      2: div r3, 7           72  34.3%     0
+      3 others               12   5.7%     0
+
+      """
+    expect explained(guarded, arguments) == CommandResult { stdout }
+  })
+}
+
+test "lost overflows come after the others, whatever --top is" with scenarios {
+  with_examples(() => {
+    arguments = "first -e loads -e stores --period 1 --skid 2 --top 1 --limit 23"
+    stdout = """
+      The program reached the limit after 23 instructions and 84 cycles.
+      Period: fixed at 1 event. Skid: 2 instructions. Slice: 100,000 cycles.
+      Here: addresses 1 to 7.
+
+      HERE    exact   estimated  counted  overflows  samples  own
+      loads       9           9        9          9        5    5
+      stores      0  no samples        0          0        0    0
+
+      LOADS CAME FROM  samples  share  held
+       1: load r2, 0         3  60.0%     0
+      1 other                2  40.0%     0
+
+      LOADS WENT TO          overflows  share  held
+       3: nop                        3  33.3%     0
+      1 other                        2  22.2%     0
+      lost: one was pending          3  33.3%
+      lost: program ended            1  11.1%
+
+      """
+    expect explained(three_loads, arguments) == CommandResult { stdout }
+  })
+}
+
+test "events that share counters lose overflows when their turns end" with scenarios {
+  with_examples(() => {
+    arguments =
+      "0-10 -e loads -e branches -e instructions -e misses -e cycles --period 1 --skid 2 --slice 45"
+    stdout = """
+      The program halted after 38 instructions and 114 cycles.
+      Period: fixed at 1 event. Skid: 2 instructions. Slice: 45 cycles.
+      Here: addresses 0 to 10.
+
+      HERE          exact   estimated  counted  overflows  samples  own
+      loads            12  no samples        2          2        0    0
+      branches          4           4        3          3        2    2
+      instructions     38          58       35         35       11   11
+      misses            1  no samples        0          0        0    0
+      cycles          114  unmeasured
+
+      LOADS WENT TO          overflows  share  held
+      lost: one was pending          1  50.0%
+      lost: turn ended               1  50.0%
+
+      BRANCHES CAME FROM  samples   share  held
+       9: jnz r1, 1             2  100.0%     0
+
+      BRANCHES WENT TO  overflows  share  held
+       2: load r3, 1            2  66.7%     0
+      lost: turn ended          1  33.3%
+
+      INSTRUCTIONS CAME FROM  samples  share  held
+       3: nop                       4  36.4%     0
+       6: nop                       4  36.4%     0
+       9: jnz r1, 1                 3  27.3%     0
+
+      INSTRUCTIONS WENT TO   overflows  share  held
+       5: nop                        4  11.4%     0
+       8: sub r1, 1                  4  11.4%     0
+       2: load r3, 1                 3   8.6%     0
+      lost: one was pending         23  65.7%
+      lost: program ended            1   2.9%
+
+      """
+    expect explained(three_loads, arguments) == CommandResult { stdout }
+  })
+}
+
+test "a program that faults is explained as far as it got" with scenarios {
+  with_examples(() => {
+    arguments = "work -e loads -e branches --period 1 --skid 2"
+    stdout = """
+      The program divided by zero at address 3 after 13 instructions and 102 cycles.
+      Period: fixed at 1 event. Skid: 2 instructions. Slice: 100,000 cycles.
+      Here: addresses 1 to 5.
+
+      HERE      exact  estimated  counted  overflows  samples  own
+      loads         3          3        3          3        2    2
+      branches      2          2        2          2        2    2
+
+      LOADS CAME FROM  samples   share  held
+      1: load r2, r1         2  100.0%     0
+
+      LOADS WENT TO        overflows  share  held
+      3: div r3, r1                2  66.7%     0
+      lost: program ended          1  33.3%
+
+      BRANCHES CAME FROM  samples   share  held
+      5: jump 1                 2  100.0%     0
+
+      BRANCHES WENT TO  overflows   share  held
+      2: set r3, 6              2  100.0%     0
+
+      """
+    expect explained(faulting, arguments) == CommandResult {
+      exit_code: 1,
+      stdout,
+      stderr: "skid: the program divided by zero at address 3\n",
+    }
   })
 }

@@ -7,7 +7,7 @@ import ./counter { Method, Reading, Sampling }
 import ./cpu
 import ./estimate
 import ./events { Event }
-import ./isa { Program }
+import ./isa { Address, Program }
 import ./session { Outcome, Plan }
 import ./truth
 import ./verdict
@@ -139,7 +139,7 @@ fn profile_rows(program: Program, outcome: Outcome, event: Event, view: View) ->
     and result.size == top.size + Int(others.size > 0)
     and (every at, suspect in top {
       shows_portion(result[at], outcome, event, reading, [suspect])
-        and result[at][0] == listing(program, suspect)
+        and result[at][0] == listing(program, suspect.address)
     })
     and (others.size == 0 or shows_portion(result[top.size], outcome, event, reading, others))
   claim if not outcome.had_a_turn(event) {
@@ -159,7 +159,7 @@ fn profile_rows(program: Program, outcome: Outcome, event: Event, view: View) ->
 
   var rows = top.map(
     suspect => profile_row(
-      listing(program, suspect),
+      listing(program, suspect.address),
       [suspect],
       compared,
       reading,
@@ -214,14 +214,14 @@ fn profile_row(
   row
 }
 
-fn listing(program: Program, suspect: Suspect) -> Text {
-  address = "{suspect.address}".pad_start("{program.size - 1}".size)
-  "{address}: {assembly.disassemble(program[suspect.address])}"
+pub fn listing(program: Program, address: Address) -> Text {
+  padded = "{address}".pad_start("{program.size - 1}".size)
+  "{padded}: {assembly.disassemble(program[address])}"
 }
 
 fn role(program: Program, suspect: Suspect, compared: Comparison) -> Text {
   caused = percent(suspect.caused, compared.total_caused)
-  "`{listing(program, suspect).trim()}`, which caused {caused}"
+  "`{listing(program, suspect.address).trim()}`, which caused {caused}"
 }
 
 fn share_cells(part: Int, whole: Int) -> List<Text> {
@@ -329,10 +329,10 @@ fn labeled(label: Str, take cells: Row) -> Row {
   cells
 }
 
-fn percent(part: Int, whole: Int) -> Text { as_percent(share(part, whole)) }
+pub fn percent(part: Int, whole: Int) -> Text { as_percent(share(part, whole)) }
 
 fn as_percent(fraction: F64) -> Text { "{(100.0 * fraction).to_fixed(1)}%" }
 
-fn quantity(count: Int, noun: Str) -> Text {
+pub fn quantity(count: Int, noun: Str) -> Text {
   "{count.with_commas()} {noun}{if count == 1 { "" } else { "s" }}"
 }
