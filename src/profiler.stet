@@ -60,6 +60,9 @@ pub fn Profiler.new(
     queue.push_back(Counter(event, sampling, place))
   }
 
+  // Neither queue grows again, and a run has four profilers for each trial.
+  counting.shrink_to_fit()
+  waiting.shrink_to_fit()
   Profiler { counting, waiting, slice_cycles, until_tick: slice_cycles, task: proof_only(task) }
 }
 
