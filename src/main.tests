@@ -215,6 +215,19 @@ test "explain opens as run does, and sums up the place" with scenarios {
   })
 }
 
+test "explain draws run's random numbers, and --trials changes nothing" with scenarios {
+  with_examples(() => {
+    options = "-e cycles --method random --period 40 --jitter 5 --seed 7"
+    lines = explanation_of("late.asm 0-10 {options}")
+    expect explanation_of("late.asm 0-10 {options} --trials 65535") == lines
+    expect explanation_of("late.asm 0-10 {options} --seed 8") != lines
+
+    estimated = explanation_of("late.asm 7 {options}")[5].words().list()[2]
+    profile_row = report_of("late.asm {options}").first_where(line => line.starts_with("7: "))
+    expect profile_row?.contains("% {estimated} ") == true
+  })
+}
+
 test "a bad place is refused before the program runs" with scenarios {
   with_examples(() => {
     unknown = "isn't an address, a range such as 4-9, or one of the program's labels"

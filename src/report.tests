@@ -1,51 +1,6 @@
-import random
 import ./counter { Interval }
 import ./events { Step }
-import ./isa { Instruction, Op }
-
-// Jumps stay near the code and there are few registers, so many of these loop, and some fault.
-fn program_from(seed: Int) -> Program {
-  var rng = random.new(seed)
-  size = rng.between(1, 24)
-  List.filled_by(size, _ => {
-    op = Op.all[rng.below(Op.all.size)]
-    constant = if op.shape is :register_operand { 8 * rng.below(300) } else { rng.below(size + 1) }
-    Instruction { op, a: u8(rng.below(4)), b: u8(rng.below(4)), constant: u16(constant) }
-  })
-}
-
-type Small = Int where 1 <= it <= 60
-type Delay = u32 where it <= 6
-type Limit = Int where 0 <= it <= 1500
-type EventCount = Int where 1 <= it <= 7
-
-type Scene {
-  seed: Int,
-  events: EventCount,
-  slice: Small,
-  period: Small,
-  skid: Delay,
-  jitter: Delay,
-  method: Method,
-  limit: Limit,
-}
-
-fn Scene.plan(self) -> Plan {
-  var rng = random.new(@seed)
-  Plan {
-    events: rng.sample(Event.all, @events),
-    slice_cycles: @slice,
-    sampling: Sampling { period: @period, skid: @skid, jitter: @jitter, seed: @seed },
-    trials: 2,
-    limit: @limit,
-  }
-}
-
-// Returns the lines of the table with this heading, with a single space between columns.
-fn table_in(report: Str, heading: Str) -> List<Text> {
-  section = report.split_text("\n\n").first_where(part => part.starts_with("{heading} "))
-  (section else "").lines().map(line => line.words().list().join(" "))
-}
+import ./scenes { Limit, Scene, program_from, table_in }
 
 // Each event starts its first turn at a tick of its own, so that's all that has to be counted.
 fn events_with_a_turn(steps: [Step], slice: Int) -> Int {
