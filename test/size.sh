@@ -18,6 +18,13 @@ awk 'BEGIN {
 expect_text "halted after 6,553,402 instructions"
 expect_text "65535: halt"
 
+# Every instruction is in the place, and every one gets a row.
+"$PROGRAM" explain full.bin 0-65535 -e instructions --period 1 --skid 0 --top 65536 > report
+expect_text "instructions  6,553,402  6,553,402  6,553,402  6,553,402  6,553,402  6,553,402"
+[ "$(grep -c '^ *[0-9]*: ' report)" -eq 131072 ]
+"$PROGRAM" explain full.asm at65532 --trials 65535 > report
+expect_text "Here: addresses 65532 to 65535."
+
 # One more instruction is too many.
 { cat full.bin; head -c 4 full.bin; } > over.bin
 code=0
@@ -36,11 +43,16 @@ expect_text "found no instruction at address 65536"
 printf 'again: div r1, 3\ndiv r1, 3\ndiv r1, 3\njump again\n' > endless.asm
 "$PROGRAM" run endless.asm --limit 240000000 --period 100000 > report
 expect_text "240,000,000 instructions and 4,380,000,000 cycles"
+"$PROGRAM" explain endless.asm again -e cycles --limit 240000000 --period 100000 > report
+expect_text "cycles  4,380,000,000  4,380,000,000  4,380,000,000     43,800"
 
 # Each setting at the ends of its range.
 "$PROGRAM" run endless.asm --limit 10000 --period 1 --slice 1 --top 0 \
   --skid 4294967295 --jitter 4294967295 --seed -9223372036854775808 > report
 expect_text "no samples"
+"$PROGRAM" explain endless.asm 0-3 --limit 10000 --period 1 --slice 1 --top 0 \
+  --skid 4294967295 --jitter 4294967295 --seed -9223372036854775808 > report
+expect_text "lost: turn ended"
 "$PROGRAM" run endless.asm --limit 10000 --period 140737488355328 --slice 140737488355328 > report
 expect_text "unmeasured"
 
