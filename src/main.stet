@@ -62,7 +62,7 @@ fn run(file: cli.File, options: RunOptions) -> u8 {
 fn explain(file: cli.File, place_text: Str, options: RunOptions) -> u8 {
   Labeled { program, labels } = load(file, has_assembly_name(file)) catch e { return refuse("{e}") }
   place = places.parse(place_text, program, labels) catch problem {
-    return refuse("\"{system.unquoted_line(place_text)}\" {problem.message}")
+    return refuse("`{system.unquoted_line(place_text)}` {problem.message}")
   }
 
   focus = session.Focus { method: options.method, place }

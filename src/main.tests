@@ -238,13 +238,15 @@ test "a bad place is refused before the program runs" with scenarios {
       ("1", "goes past the last instruction"),
       ("end", "is a label that covers no instruction"),
     ] {
-      expect run_command("explain --limit 9 spin.asm {place}") == refusal("\"{place}\" {problem}")
+      expect run_command("explain --limit 9 spin.asm {place}") == refusal("`{place}` {problem}")
     }
+
+    expect run_command(`explain late.asm 'a"b\c'`) == refusal("`a\"b\\c` {unknown}")
 
     // This has no limit, and would never end.
     expect run_command("explain spin.asm nowhere").exit_code == 2
-    expect run_command("explain late.asm 9-4") == refusal("\"9-4\" is a backward range")
-    expect explained(guarded, "7-10") == refusal("\"7-10\" goes past the last instruction")
+    expect run_command("explain late.asm 9-4") == refusal("`9-4` is a backward range")
+    expect explained(guarded, "7-10") == refusal("`7-10` goes past the last instruction")
     expect run_command("explain none 0") == refusal("none: no such file or folder")
   })
 }
