@@ -5,7 +5,7 @@ part proofs/counter
 import random
 import ./batch { Batch }
 import ./events { Event, Step, count_in, event_count }
-import ./history { History, Sample, Setup }
+import ./history { Cause, History, Sample, Setup }
 import ./isa { Address }
 import ./ledger { Ledger, Loss }
 import ./places { Place }
@@ -68,6 +68,16 @@ pub type Counter {
   claim @past.is_tallied_in(@reading)
   claim @past.samples.size + @reading.lost + Int(@interrupt_due is not none) == @past.overflows.size
   claim if @interrupt_due is some(due) { @cursor.is_pending(@past, @sampling.setup(@event), due) }
+  claim @past.has_true_causes(@event)
+  claim if @ledger is some(kept) {
+    @past.is_kept_in(kept.value, @event)
+      and (kept.pending is none) == (@interrupt_due is none)
+      and if kept.pending is some(interrupt) {
+        interrupt.cause == @past.watched.get(@cursor.cause)?.address
+      }
+  }
+
+pub spec fn Counter.place(self) -> Place? { @ledger?.place }
 
 // No overflow has been skipped.
 pub spec fn Counter.is_caught_up(self) -> Bool {
@@ -88,7 +98,7 @@ pub spec fn Counter.is_stopped(self) -> Bool { @interrupt_due is none }
 
 // It was programmed in the same way.
 pub spec fn Counter.is_like(self, other: Counter) -> Bool {
-  @event == other.event and @sampling == other.sampling
+  @event == other.event and @sampling == other.sampling and @place() == other.place()
 }
 
 // It's the earlier counter, once that has watched these steps too.
@@ -98,7 +108,7 @@ pub spec fn Counter.continues(self, earlier: Counter, steps: [Step]) -> Bool {
 
 pub fn Counter.new(event: Event, sampling: Sampling, place: Place? = none) -> Counter {
   claim result.event == event and result.sampling == sampling and result.past.watched == []
-  claim result.is_caught_up() and result.is_stopped()
+  claim result.is_caught_up() and result.is_stopped() and result.place() == place
 
   stream = 2 * (Int(sampling.trial) * event_count + Int(event))
   var periods = random.stream(sampling.seed, stream)
@@ -191,12 +201,20 @@ fn Counter.overflow(edit self, batch: Batch, cause: Size, nth: ProofOnly<Int>) {
   proved require history.is_cause(@past.watched, @event, nth, @cursor.position(@past, cause))
 
   claim @past.watched == old @past.watched and @past.overflows == old @past.overflows + [nth]
+  claim @place() == (old self).place()
   claim @cursor.end == old @cursor.end and @mirrors(batch, @interrupt_due else cause)
 
   @deliver_before(batch, cause)
   spec overflow = @past.overflows.size
   spec at = @cursor.position(@past, cause)
-  @past = proof_only(History { ..@past, overflows: @past.overflows + [nth] })
+  spec source = batch.steps[cause].address
+  @past = proof_only(
+    History {
+      ..@past,
+      overflows: @past.overflows + [nth],
+      causes: @past.causes + [Cause { position: at, address: source }],
+    }
+  )
   if edit @ledger is some(ledger) { ledger.overflow(batch.steps[cause].address) }
   if @sampling.method.is_precise {
     address = batch.steps[cause].address
@@ -205,7 +223,7 @@ fn Counter.overflow(edit self, batch: Batch, cause: Size, nth: ProofOnly<Int>) {
       edit @reading,
       edit @past,
       address,
-      proof_only(Sample { overflow, cause: at, landing: at, address }),
+      proof_only(Sample { overflow, cause: at, landing: at, address, source }),
       proof_only(@sampling.setup(@event)),
     )
   } else if @interrupt_due is none {
@@ -221,7 +239,7 @@ fn Counter.deliver_before(edit self, batch: Batch, step: Size) {
   proved require step <= @cursor.end and @mirrors(batch, @interrupt_due else step)
 
   claim @past.watched == old @past.watched and @past.overflows == old @past.overflows
-  claim @cursor == old @cursor
+  claim @cursor == old @cursor and @place() == (old self).place()
   claim if @interrupt_due is some(due) {
     due == old @interrupt_due and history.are_locked(batch.steps, due, step)
   }
@@ -237,6 +255,7 @@ fn Counter.deliver_before(edit self, batch: Batch, step: Size) {
     cause: @cursor.cause,
     landing: @cursor.position(@past, landing),
     address,
+    source: @past.watched[@cursor.cause].address,
   }
 
   take_sample(

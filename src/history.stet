@@ -5,6 +5,8 @@
 import ./counter { Method, Reading }
 import ./events { Event, Step, count_in }
 import ./isa { Address }
+import ./ledger { Ledger, samples_at }
+import ./places { Place }
 
 pub spec data Setup { event: Event, method: Method, period: Int, skid: Int, jitter: Int }
 
@@ -13,11 +15,16 @@ pub spec data Sample {
   cause: Int,     // The position of the step that overflowed.
   landing: Int,   // The position of the step that it blames.
   address: Address,
+  source: Address,  // The address of the step that overflowed.
 }
+
+// The step that caused an overflow.
+pub spec data Cause { position: Int, address: Address }
 
 pub spec data History {
   watched: List<Step> = [],
   overflows: List<Int> = [],  // How many events had been counted at each one.
+  causes: List<Cause> = [],   // One for each overflow.
   samples: List<Sample> = [],
 }
 
@@ -63,6 +70,7 @@ pub spec fn History.is_fair(self, sample: Sample, setup: Setup) -> Bool {
   0 <= sample.overflow < @overflows.size
     and is_cause(@watched, setup.event, @overflows[sample.overflow], sample.cause)
     and sample.cause <= sample.landing < @watched.size
+    and sample.source == @watched[sample.cause].address
     and sample.address == @watched[sample.landing].address
     and setup.may_land(@watched, sample.cause, sample.landing)
 }
@@ -90,6 +98,36 @@ pub spec fn History.is_tallied_in(self, reading: Reading) -> Bool {
   reading.samples.values().sum() == @samples.size and every address: Address {
     (reading.samples.get(address) else 0) == @samples.count(sample => sample.address == address)
   }
+}
+
+pub spec fn History.has_true_causes(self, event: Event) -> Bool {
+  @causes.size == @overflows.size and every at, cause in @causes {
+    is_cause(@watched, event, @overflows[at], cause.position)
+      and cause.address == @watched[cause.position].address
+  }
+}
+
+// It has each sample that blames its place once, at its cause, and each that was caused there once,
+// at the instruction that's blamed.
+pub spec fn History.is_kept_in(self, kept: Ledger, event: Event) -> Bool {
+  here = kept.place
+  kept.counted == count_at(@watched, event, here)
+    and kept.overflows == @causes.count(cause => is_in(here, cause.address))
+    and ledger.total(kept.came_from) == @samples.count(sample => is_in(here, sample.address))
+    and (every address: Address {
+      samples_at(kept.came_from, address)
+        == @samples.count(sample => is_in(here, sample.address) and sample.source == address)
+    })
+    and every address: Address {
+      samples_at(kept.went_to, address)
+        == @samples.count(sample => is_in(here, sample.source) and sample.address == address)
+    }
+}
+
+pub spec fn is_in(place: Place, address: Int) -> Bool { place.first <= address <= place.last }
+
+pub spec fn count_at(steps: [Step], event: Event, place: Place) -> Int {
+  steps.sum(step => if is_in(place, step.address) { Int(step.count(event)) } else { 0 })
 }
 
 // A cause that's found in a batch is still the cause when part of that batch joins the history.

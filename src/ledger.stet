@@ -31,6 +31,18 @@ pub type Ledger {
   pub readonly lost: [Int; 3] = [0; 3],     // The overflows caused here, in the order of Loss.
   pub readonly pending: Interrupt? = none,
 }
+  // Each overflow caused here is a sample, is lost for one reason, or is still on its way.
+  claim @overflows
+    == total(@went_to)
+      + @lost.sum()
+      + Int(@pending is some(interrupt) and @place.has(interrupt.cause))
+  claim every count in @lost { count >= 0 }
+
+pub spec fn total(tallies: Tallies) -> Int { tallies.values().sum(tally => tally.samples) }
+
+pub spec fn samples_at(tallies: Tallies, address: Address) -> Int {
+  tallies.get(address)?.samples else 0
+}
 
 pub fn Ledger.new(place: Place) -> Ledger { Ledger { place } }
 
