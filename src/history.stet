@@ -35,6 +35,16 @@ pub spec fn is_reading_of(reading: Reading, setup: Setup, watched: [Step]) -> Bo
     and any past: History { past.watched == watched and past.explains(reading, setup) }
 }
 
+// The same overflows and samples account for everything in the reading and in the ledger.
+pub spec fn is_ledger_of(kept: Ledger, reading: Reading, setup: Setup, watched: [Step]) -> Bool {
+  kept.pending is none and any past: History {
+    past.watched == watched
+      and past.explains(reading, setup)
+      and past.has_true_causes(setup.event)
+      and past.is_kept_in(kept, setup.event)
+  }
+}
+
 pub spec fn History.explains(self, reading: Reading, setup: Setup) -> Bool {
   @has_periods(setup)
     and @last_overflow() <= reading.counted < @last_overflow() + setup.longest_period()

@@ -28,11 +28,22 @@ pub type Profiler {
   claim every counter in @counting { counter.is_between_batches() }
 
 // What a profiler was asked to do.
-pub spec data Task { schedule: Schedule, sampling: Sampling }
+pub spec data Task { schedule: Schedule, sampling: Sampling, place: Place? }
 
 // The reading comes from the steps that ran during the event's turns, and from no others.
 pub spec fn Task.gives(self, reading: Reading, event: Event, steps: [Step]) -> Bool {
   history.is_reading_of(reading, @sampling.setup(event), @schedule.watched(event, steps))
+}
+
+pub spec fn Task.gives_ledger(
+  self,
+  kept: Ledger,
+  reading: Reading,
+  event: Event,
+  steps: [Step],
+) -> Bool {
+  @place == kept.place
+    and history.is_ledger_of(kept, reading, @sampling.setup(event), @schedule.watched(event, steps))
 }
 
 // If there's a place, each counter keeps a ledger for it.
@@ -42,7 +53,7 @@ pub fn Profiler.new(
   sampling: Sampling,
   place: Place? = none,
 ) -> Profiler {
-  spec task = Task { schedule: Schedule { chosen, slice_cycles }, sampling }
+  spec task = Task { schedule: Schedule { chosen, slice_cycles }, sampling, place }
   claim result.task == task and result.seen == []
 
   var counting = Deque<Counter>(), waiting = Deque<Counter>()
@@ -181,6 +192,9 @@ pub data Results {
 
 pub fn Profiler.finish(take self) -> Results {
   claim every event, reading in result.readings { @task.gives(reading, event, @seen) }
+  claim every event, kept in result.ledgers {
+    result.readings.get(event) is some(reading) and @task.gives_ledger(kept, reading, event, @seen)
+  }
 
   spec (task, seen) = (@task, @seen)
   Profiler { counting, waiting, .. } = take self

@@ -38,10 +38,34 @@ spec fn Plan.gives(self, reading: Reading, method: Method, event: Event, steps: 
 }
 
 type Readings = Map<(Method, Event), List<Reading>>
+type Ledgers = Map<Event, Ledger>
 
 spec fn Plan.gives_all(self, readings: Readings, steps: [Step]) -> Bool {
   every (method, event), trials in readings {
     every reading in trials { @gives(reading, method, event, steps) }
+  }
+}
+
+// The ledger is for the plan's place, and has the causes of this very reading's samples.
+pub spec fn Plan.gives_ledger(
+  self,
+  kept: Ledger,
+  reading: Reading,
+  event: Event,
+  steps: [Step],
+) -> Bool {
+  focus = @focus else return false
+  setup = Sampling { ..@sampling, method: focus.method }.setup(event)
+  kept.place == focus.place
+    and history.is_ledger_of(kept, reading, setup, @schedule().watched(event, steps))
+}
+
+spec fn Plan.gives_ledgers(self, ledgers: Ledgers, readings: Readings, steps: [Step]) -> Bool {
+  every event, kept in ledgers {
+    @focus is some(focus)
+      and readings.get((focus.method, event)) is some(trials)
+      and trials.first() is some(reading)
+      and @gives_ledger(kept, reading, event, steps)
   }
 }
 
@@ -50,7 +74,7 @@ pub type Outcome {
   pub readonly elapsed_cycles: Int,  // By the clock, which a profiler is free to read.
   pub readonly truth: Truth,
   readings: Readings,
-  pub readonly ledgers: Map<Event, Ledger>,  // It's empty unless the plan has a focus.
+  pub readonly ledgers: Ledgers,  // It's empty unless the plan has a focus.
   pub readonly plan: ProofOnly<Plan>,
   pub readonly steps: ProofOnly<List<Step>>,  // All that the program ran.
 }
@@ -58,6 +82,7 @@ pub type Outcome {
   claim @elapsed_cycles == count_in(@steps, :cycles)
   claim every step in @steps { step.is_possible() }
   claim @plan.gives_all(@readings, @steps)
+  claim @plan.gives_ledgers(@ledgers, @readings, @steps)
 
 pub spec fn Outcome.had_a_turn(self, event: Event) -> Bool {
   @plan.schedule().gave_a_turn(event, @steps)
@@ -149,11 +174,14 @@ type Watcher { method: Method, profiler: Profiler }
 
 spec fn Watcher.has_watched(self, plan: Plan, steps: [Step]) -> Bool {
   sampling = Sampling { ..plan.sampling, method: @method, trial: @profiler.task.sampling.trial }
-  @profiler.task == Task { schedule: plan.schedule(), sampling } and @profiler.seen == steps
+  @profiler.task == Task { schedule: plan.schedule(), sampling, place: plan.focus?.place }
+    and @profiler.seen == steps
+    and if plan.focus is some(focus) { @method == focus.method and sampling.trial == 0 }
 }
 
 fn watchers_for(plan: Plan) -> List<Watcher> {
   claim every watcher in result { watcher.has_watched(plan, []) }
+  claim plan.focus is none or result.size == 1
 
   if plan.focus is some(focus) { return [watcher_for(plan, focus.method, 0)] }
   Method.all.flat_map(method => {
@@ -173,23 +201,33 @@ fn results_of(
   take watchers: List<Watcher>,
   plan: ProofOnly<Plan>,
   steps: ProofOnly<List<Step>>,
-) -> (Readings, Map<Event, Ledger>) {
+) -> (Readings, Ledgers) {
   proved require every watcher in watchers { watcher.has_watched(plan, steps) }
+  proved require plan.focus is none or watchers.size == 1
 
-  claim plan.gives_all(result.0, steps)
+  claim plan.gives_all(result.0, steps) and plan.gives_ledgers(result.1, result.0, steps)
 
-  var readings = Readings(), ledgers = Map<Event, Ledger>()
-  for Watcher { method, profiler } in take watchers {
-    invariant plan.gives_all(readings, steps)
+  var readings = Readings(), ledgers = Ledgers()
+  for done, Watcher { method, profiler } in take watchers {
+    invariant plan.gives_all(readings, steps) and plan.gives_ledgers(ledgers, readings, steps)
+    invariant done > 0 or readings.is_empty()
+    invariant plan.focus is not none or ledgers.is_empty()
 
     results = profiler.finish()
     for event, reading in results.readings {
       invariant plan.gives_all(readings, steps)
+      invariant done > 0 or every other, found in results.readings {
+        if _rest.has(other) {
+          not readings.has((method, other))
+        } else {
+          readings.get((method, other)) is some(trials) and identical(trials.first(), some(found))
+        }
+      }
 
       readings.get_or_insert((method, event), []).push(reading)
     }
 
-    for event, ledger in results.ledgers { ledgers[event] = ledger }
+    ledgers = results.ledgers  // A focus has just one watcher.
   }
 
   (readings, ledgers)

@@ -19,6 +19,7 @@ spec fn Task.is_followed(self, counting: [Counter], waiting: [Counter], steps: [
 spec fn Task.is_kept_by(self, counter: Counter, event: Event, steps: [Step]) -> Bool {
   counter.event == event
     and counter.sampling == @sampling
+    and counter.place() == @place
     and counter.is_caught_up()
     and counter.past.watched == @schedule.watched(event, steps)
 }
@@ -119,4 +120,8 @@ proof fn stays_followed(
 proof fn gives_its_reading(task: Task, stopped: Counter, seen: [Step]) {
   require task.is_kept_by(stopped, stopped.event, seen) and stopped.is_stopped()
   claim task.gives(stopped.reading, stopped.event, seen)
+  claim (stopped.ledger is none) == (task.place is none)
+  claim if stopped.ledger is some(kept) {
+    task.gives_ledger(kept.value, stopped.reading, stopped.event, seen)
+  }
 }
