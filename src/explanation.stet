@@ -1,14 +1,18 @@
 // Says whose events one place was blamed for, and who was blamed for its own.
 
+part proofs/explanation
+
 import unicode
 import ./counter { Reading }
 import ./estimate
-import ./events { Event }
+import ./events { Event, Step }
+import ./history { History }
 import ./isa { Address, Program }
 import ./ledger { Ledger, Loss, Tallies, Tally }
 import ./places { Place }
 import ./report { Row }
 import ./session { Focus, Outcome, Plan }
+import ./truth { Truth }
 
 // The outcome comes from a plan with this focus.
 pub fn render(program: Program, plan: Plan, focus: Focus, outcome: Outcome, top: Size) -> Text {
@@ -17,7 +21,7 @@ pub fn render(program: Program, plan: Plan, focus: Focus, outcome: Outcome, top:
     here(plan, focus, outcome),
   ]
   for event in plan.events {
-    found = outcome.ledgers[event]
+    found = outcome.ledger(event)
     name = event.name.upper_ascii()
     for (heading, unit, lines) in [
       ("{name} CAME FROM", "samples", sample_lines(program, found.came_from, top)),
@@ -36,29 +40,88 @@ fn addresses(place: Place) -> Text {
 }
 
 fn here(plan: Plan, focus: Focus, outcome: Outcome) -> Text {
-  var rows = plan.events.map(
-    event => here_row(
-      outcome,
-      event,
-      outcome.trials(focus.method, event)[0],
-      outcome.ledgers[event],
-    )
-  )
+  var rows = plan.events.map(event => here_row(outcome, focus, event))
   rows.insert(0, ["HERE", "exact", "estimated", "counted", "overflows", "samples", "own"])
   unicode.format_table(rows, [:left, :right, :right, :right, :right, :right, :right])
 }
 
-fn here_row(outcome: Outcome, event: Event, reading: Reading, found: Ledger) -> Row {
-  place = found.place
-  exact = place.sum(address => outcome.truth.count(event, address))
-  samples = place.sum(address => reading.samples.get(address) else 0)
+fn here_row(outcome: Outcome, focus: Focus, event: Event) -> Row {
+  claim if outcome.plan.focus == focus {
+    outcome.trials(focus.method, event).first() is some(reading)
+      and shows_place(result, outcome, event, focus.place, reading)
+      and if outcome.had_a_turn(event) {
+        shows_ledger(result, outcome.ledger(event), reading)
+      } else {
+        report.says_unmeasured(result, 2)
+      }
+  }
+
+  (place, reading, found) =
+    (focus.place, outcome.trials(focus.method, event)[0], outcome.ledger(event))
+  exact = caused_in(outcome, event, place)
+  samples = blamed_in(reading, place)
   estimated = estimate.portion(reading, outcome.elapsed_cycles, samples)
   var row: Row = [event.name, exact.with_commas(), estimated.shown()]
   if estimated is :unmeasured { return row }
 
-  own = place.sum(address => found.came_from.get(address)?.samples else 0)
-  row.append([found.counted, found.overflows, samples, own].map(count => count.with_commas()))
+  proof samples_are_traced(found, reading, event)
+  own = own_samples(found)
+  row.append([
+    found.counted.with_commas(),
+    found.overflows.with_commas(),
+    samples.with_commas(),
+    own.with_commas(),
+  ])
   row
+}
+
+fn caused_in(outcome: Outcome, event: Event, place: Place) -> Int {
+  claim result == history.count_at(outcome.steps, event, place)
+
+  rows = outcome.truth.rows[place.first..=place.last]
+  proof truth_adds_up(outcome.truth, outcome.steps, event, place, place.last + 1)
+  rows.sum(row => row[Int(event)])
+}
+
+fn blamed_in(reading: Reading, place: Place) -> Int {
+  claim result == samples_in(reading, place)
+
+  place.sum(address => reading.samples.get(address) else 0)
+}
+
+fn own_samples(found: Ledger) -> Int {
+  claim result == range_list(found.place.first, found.place.last + 1)
+    .sum(at => ledger.samples_at(found.came_from, Address.wrap(at)))
+
+  found.place.sum(address => found.came_from.get(address)?.samples else 0)
+}
+
+// The estimate is the one that `run` would make for these samples, and the ledger has no part in
+// it.
+spec fn shows_place(
+  row: [Text],
+  outcome: Outcome,
+  event: Event,
+  place: Place,
+  reading: Reading,
+) -> Bool {
+  row.size >= 3
+    and row[0] == event.name
+    and row[1] == decimal_with_commas(history.count_at(outcome.steps, event, place))
+    and row[2] == estimate.portion_text(reading, outcome.elapsed_cycles, samples_in(reading, place))
+}
+
+spec fn shows_ledger(row: [Text], found: Ledger, reading: Reading) -> Bool {
+  row.size == 7
+    and row[3] == decimal_with_commas(found.counted)
+    and row[4] == decimal_with_commas(found.overflows)
+    and row[5] == decimal_with_commas(samples_in(reading, found.place))
+    and row[6] == decimal_with_commas(own_samples(found))
+    and samples_in(reading, found.place) == ledger.total(found.came_from)
+}
+
+spec fn samples_in(reading: Reading, place: Place) -> Int {
+  range_list(place.first, place.last + 1).sum(at => reading.samples.get(Address.wrap(at)) else 0)
 }
 
 // A row of CAME FROM or WENT TO. One for lost overflows has no `held`.

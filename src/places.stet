@@ -8,8 +8,15 @@ pub data Place { first: Address, last: Address } where first <= last
 pub fn Place.has(self, address: Address) -> Bool { @first <= address <= @last }
 
 pub fn Place.sum(self, count: fn(Address) -> Int) -> Int {
+  claim result == range_list(@first, @last + 1).sum(at => count(Address.wrap(at)))
+
   var total = 0
-  for address in @first..=@last { total += count(address) }
+  for at in Int(@first)..Int(@last) + 1 {
+    invariant total == range_list(@first, at).sum(done => count(Address.wrap(done)))
+
+    total += count(Address(at))
+  }
+
   total
 }
 

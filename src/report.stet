@@ -93,7 +93,7 @@ spec fn shows_total(row: [Text], outcome: Outcome, event: Event, reading: Readin
 }
 
 // The row ends with that word, so no number stands beside it.
-spec fn says_unmeasured(row: [Text], column: Int) -> Bool {
+pub spec fn says_unmeasured(row: [Text], column: Int) -> Bool {
   row.size == column + 1 and row.last() == "unmeasured"
 }
 

@@ -74,7 +74,7 @@ pub type Outcome {
   pub readonly elapsed_cycles: Int,  // By the clock, which a profiler is free to read.
   pub readonly truth: Truth,
   readings: Readings,
-  pub readonly ledgers: Ledgers,  // It's empty unless the plan has a focus.
+  ledgers: Ledgers,
   pub readonly plan: ProofOnly<Plan>,
   pub readonly steps: ProofOnly<List<Step>>,  // All that the program ran.
 }
@@ -103,6 +103,15 @@ pub fn Outcome.trials(self, method: Method, event: Event) -> [Reading] {
 
   proof turns.turns_take_time(@plan.schedule(), event, @steps)
   @readings[(method, event)]
+}
+
+// Only a plan with a focus has ledgers.
+pub fn Outcome.ledger(self, event: Event) -> read Ledger {
+  claim @plan.focus is some(focus)
+    and @trials(focus.method, event).first() is some(reading)
+    and @plan.gives_ledger(result, reading, event, @steps)
+
+  @ledgers[event]
 }
 
 pub fn run(program: isa.Program, plan: Plan) -> Outcome {
