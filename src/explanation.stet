@@ -128,8 +128,16 @@ spec fn samples_in(reading: Reading, place: Place) -> Int {
 type Line { label: Text, count: Int, held: Int? }
 
 fn went_to(program: Program, found: Ledger, top: Size) -> List<Line> {
+  // No overflow is left out or counted twice, whatever `top` is.
+  claim if found.pending is none { result.sum(line => line.count) == found.overflows }
+  claim sample_lines(program, found.went_to, top).is_prefix_of(result)
+
   var lines = sample_lines(program, found.went_to, top)
-  for loss in Loss.all {
+  for done, loss in Loss.all {
+    invariant sample_lines(program, found.went_to, top).is_prefix_of(lines)
+    invariant lines.sum(line => line.count)
+      == ledger.total(found.went_to) + found.lost[..done].sum()
+
     count = found.lost[Int(loss)]
     if count > 0 {
       lines.push(Line { label: "lost: {loss.wording}", count, held: none })
@@ -140,9 +148,17 @@ fn went_to(program: Program, found: Ledger, top: Size) -> List<Line> {
 }
 
 fn sample_lines(program: Program, tallies: Tallies, top: Size) -> List<Line> {
-  var ranked = tallies.entry_list().sorted_by(entry => (-entry.value.samples, entry.key))
-  others = ranked.split_off(min(top, ranked.size))
-  var lines = ranked.map(entry => Line {
+  claim result.sum(line => line.count) == ledger.total(tallies)
+  claim split_top(tallies, top) is (listed, others)
+    and result.size == listed.size + Int(others.size > 0)
+    and every at, entry in listed {
+      result[at].label == report.listing(program, entry.key)
+        and result[at].count == entry.value.samples
+        and result[at].held == entry.value.held
+    }
+
+  (listed, others) = split_top(tallies, top)
+  var lines = listed.map(entry => Line {
     label: report.listing(program, entry.key),
     count: entry.value.samples,
     held: entry.value.held,
@@ -159,6 +175,18 @@ fn sample_lines(program: Program, tallies: Tallies, top: Size) -> List<Line> {
   lines
 }
 
+type Entries = List<MapEntry<Address, Tally>>
+
+// Returns the instructions with the most samples, in order, and then all the others.
+fn split_top(tallies: Tallies, top: Size) -> (Entries, Entries) {
+  claim is_permutation(result.0 + result.1, tallies.entry_list())
+  claim result.0.size == min(top, tallies.size)
+
+  var ranked = tallies.entry_list().sorted_by(entry => (-entry.value.samples, entry.key))
+  others = ranked.split_off(min(top, ranked.size))
+  (ranked, others)
+}
+
 fn breakdown(heading: Str, unit: Str, lines: [Line]) -> Text {
   total = lines.sum(line => line.count)
   var rows = lines.map(line => breakdown_row(line, total))
@@ -167,6 +195,10 @@ fn breakdown(heading: Str, unit: Str, lines: [Line]) -> Text {
 }
 
 fn breakdown_row(line: Line, total: Int) -> Row {
+  claim result.size >= 3
+    and result[0] == line.label
+    and result[1] == decimal_with_commas(line.count)
+
   var row: Row = [line.label, line.count.with_commas(), report.percent(line.count, total)]
   if line.held is some(held) { row.push(held.with_commas()) }
   row
