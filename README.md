@@ -1,7 +1,7 @@
 # skid
 An emulator with imperfect performance counters. It runs a byte program on an invented processor,
 sets the sampled profile beside the exact one, and tests whether random periods or precise capture
-reduce the error.
+reduce the error. It can also explain where an instruction's blame came from.
 
     stet build -o tmp/skid
     tmp/skid run examples/late.asm -e cycles --top 3
@@ -33,7 +33,40 @@ More to try:
     tmp/skid run --help
 
 A program runs until it halts, or for `--limit` instructions. The exit code is 1 if it divides by
-zero or leaves its code, and 2 for a bad file or option, or output that can't be written.
+zero or leaves its code, and 2 for a bad file, option or place, or output that can't be written.
+
+## Where the blame came from
+`skid explain PROGRAM PLACE` takes `run`'s options, and explains the trial whose profile `run` shows
+with them, so `--trials` changes nothing. PLACE is a decimal address, an inclusive range such as
+`4-9`, or an assembly label, which covers up to the next label at a higher address, or to the
+program's end.
+
+    tmp/skid explain examples/locked.asm 9 -e cycles --top 3
+
+After `run`'s two opening lines, that prints:
+
+    Here: address 9.
+
+    HERE      exact   estimated  counted  overflows  samples  own
+    cycles  300,000  15,000,027  300,000          0   15,000    0
+
+    CYCLES CAME FROM  samples  share    held
+     4: load r3, r2    12,600  84.0%  12,600
+     5: mul r3, 3       1,200   8.0%   1,200
+     2: add r2, 16        600   4.0%     600
+    1 other               600   4.0%     600
+
+- **HERE** has the events caused here (`exact`), the profile's estimate of them, rounded once, those
+  that happened during the event's turns (`counted`), and the overflows among those. Then come the
+  `samples` that blame this place, and how many of them were caused here too (`own`).
+- **CAME FROM** splits the samples that blame this place by the instruction that caused each one's
+  overflow. `held` counts those that a lock made later than their own skid and jitter.
+- **WENT TO** splits the overflows caused here by the instruction that was blamed. It ends with
+  those that were lost because an earlier one was pending, the turn ended or the program ended. If a
+  turn and the program end at the same instruction, the turn gets the loss.
+
+Each table lists `--top` instructions, largest first, and gathers the rest as `others`. An empty one
+is left out, as WENT TO is above.
 
 ## The counters
 The events are cycles, instructions, loads, stores, misses, branches and mispredicts. All are
@@ -104,6 +137,13 @@ These are proved for every program and setting, in runs that finish:
   turn goes without verdicts only if it never happened, or no trial sampled it. Measuring a trial's
   error, which methods each column compares, and that every trial is run with random numbers of its
   own, are only tested.
+- **An explanation** has each sample that blames the place once in CAME FROM, at the instruction
+  that caused its overflow. Each overflow caused there is once in WENT TO, at the instruction that
+  was blamed or among the lost. Both tables' counts add up to HERE's, whatever `--top` is. HERE's
+  numbers are as described above, and its estimate comes from the counter's reading and the clock
+  alone, or is `unmeasured` if the event had no turn. These are only tested: `held` and the reason
+  for each loss, against a plain model; the rows' order; reading PLACE; and that `explain` takes the
+  very samples that `run` does, so that knowing their causes changes no estimate.
 - **No bytes can crash** the decoder or the processor. In the counters and the report, overflow and
   indexes are checked at run time, and tested on generated programs and at the largest sizes.
 
@@ -111,5 +151,5 @@ The proofs start from a run's settings, and stop at the cells of the report's ro
 options and making the settings from them, each row's address and assembly, the percentages and
 bars, the sentences, and putting the rows into printed tables are only tested.
 
-Nothing limits memory, which grows with the program's size times `--trials`, and with the length of
-an assembly file. If it runs out, the command stops with no report.
+Nothing limits memory, which grows with the program's size, times `--trials` for `run`, and with the
+length of an assembly file. If it runs out, the command stops with no report.

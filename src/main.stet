@@ -14,7 +14,7 @@ import ./session
 // Runs a program on an emulated processor, and sets its sampled profile beside the truth.
 type Command =
   | run(program: cli.File, RunOptions)  // profile a byte program, or assembly if it's named *.asm
-  // trace the blame at an address, a range like 4-9, or a label
+  // say where PLACE's blame came from and went: an address, a range such as 4-9, or a label
   | explain(program: cli.File, place: Text, RunOptions)
   | assemble(source: cli.File, AssembleOptions)  // turn assembly into a byte program
 
@@ -26,7 +26,7 @@ data RunOptions {
   slice: Interval = 100_000,        // cycles between rotations of the counters
   method: Method = :plain,          // whose profile to show
   top: Size = 8,                    // instructions to list for each event
-  trials: session.TrialCount = 10,  // how often to try each method
+  trials: session.TrialCount = 10,  // how often to try each method, which explain ignores
   seed: Int = 1,                    // for all random choices
   limit: Size?,                     // stop after N instructions
 }

@@ -486,3 +486,11 @@ test "a program that faults is explained as far as it got" with scenarios {
     }
   })
 }
+
+test "the help says what explain does, and what a place is" with scenarios {
+  with_examples(() => {
+    expect run_command("--help").stdout.contains("explain PROGRAM PLACE")
+    expect run_command("explain --help").stdout
+      .contains("an address, a range such as 4-9, or a label")
+  })
+}
