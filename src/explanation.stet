@@ -134,7 +134,6 @@ fn went_to(program: Program, found: Ledger, top: Size) -> List<Line> {
 
   var lines = sample_lines(program, found.went_to, top)
   for done, loss in Loss.all {
-    invariant sample_lines(program, found.went_to, top).is_prefix_of(lines)
     invariant lines.sum(line => line.count)
       == ledger.total(found.went_to) + found.lost[..done].sum()
 

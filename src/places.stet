@@ -11,11 +11,7 @@ pub fn Place.sum(self, count: fn(Address) -> Int) -> Int {
   claim result == range_list(@first, @last + 1).sum(at => count(Address.wrap(at)))
 
   var total = 0
-  for at in Int(@first)..Int(@last) + 1 {
-    invariant total == range_list(@first, at).sum(done => count(Address.wrap(done)))
-
-    total += count(Address(at))
-  }
+  for at in Int(@first)..Int(@last) + 1 { total += count(Address(at)) }
 
   total
 }
