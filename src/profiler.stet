@@ -77,7 +77,8 @@ pub fn Profiler.new(
   Profiler { counting, waiting, slice_cycles, until_tick: slice_cycles, task: proof_only(task) }
 }
 
-pub fn Profiler.watch(edit self, batch: Batch) {
+// It's inline so that session.run, with the batch's indexing, is built with vector instructions.
+pub inline fn Profiler.watch(edit self, batch: Batch) {
   claim @task == old @task and @seen == old @seen + batch.steps
 
   var from: Size = 0
