@@ -1,8 +1,6 @@
 // Where one event's blame came from and went to, at one place. No real counter knows a sample's
 // cause, so a counter only writes to this, and nothing in it reaches a reading or an estimate.
-// Its methods aren't inlined, since they'd slow down the counters of `run`, which never calls them.
 
-import hint
 import ./events { Event, Step }
 import ./isa { Address }
 import ./places { Place }
@@ -49,13 +47,11 @@ pub spec fn samples_at(tallies: Tallies, address: Address) -> Int {
 pub fn Ledger.new(place: Place) -> Ledger { Ledger { place } }
 
 pub fn Ledger.count(edit self, event: Event, steps: [Step]) {
-  hint.no_inline()
   @counted += steps.sum(step => if @place.has(step.address) { Int(step.count(event)) } else { 0 })
 }
 
 // Records an overflow. It raises an interrupt, unless one is pending.
 pub fn Ledger.overflow(edit self, cause: Address) {
-  hint.no_inline()
   if @place.has(cause) { @overflows += 1 }
   if @pending is none {
     @pending = Interrupt { cause }
@@ -71,7 +67,6 @@ pub fn Ledger.hold(edit self) {
 
 // The pending interrupt lands.
 pub fn Ledger.land(edit self, blamed: Address) {
-  hint.no_inline()
   interrupt = @pending.take() else panic("only a pending interrupt can land")
   if @place.has(blamed) {
     add_sample(edit @came_from, interrupt.cause, interrupt.is_held)
@@ -82,7 +77,6 @@ pub fn Ledger.land(edit self, blamed: Address) {
 
 // Any interrupt that's pending will never land.
 pub fn Ledger.cancel(edit self, loss: Loss) {
-  hint.no_inline()
   if @pending.take() is some(interrupt) and @place.has(interrupt.cause) { @lost[Int(loss)] += 1 }
 }
 
