@@ -1,7 +1,10 @@
 # Notes
 
 ## Open questions about the spec
-None.
+- Is `unmeasured` what you want in the CSV for an event that never had a turn? The CSV ticket's words
+  would give it 0 samples and empty estimates, just like an event that was watched and never
+  happened. That breaks rule 3, so its samples and estimates say `unmeasured`, and a script that
+  sums those columns has to expect the word.
 
 ## Rules that must always hold
 1. The exact profile has every event once, at the instruction that caused it, however I sample.
@@ -15,6 +18,9 @@ None.
    sample that blames it exactly once in CAME FROM, with its true cause.
 9. `explain` and `run` never disagree about the same program and options.
 10. Knowing a sample's true cause never changes an estimate.
+11. Where the report gives an instruction's exact count or estimate as a number, the CSV has the same
+    number.
+12. In the CSV, every instruction has exactly one row, and every row has as many cells as the header.
 
 ## Other rules
 - The operations that an interrupt can't land inside are any single instruction, however long it
@@ -48,3 +54,6 @@ None.
 - An `others` row adds up its instructions' counts and their `held`.
 - The memory that `explain` needs grows with the program's size, and not with its samples or
   `--trials`.
+- A chosen event that never happened still has its three columns in the CSV.
+- The time and memory that `--csv` needs don't grow with `--trials`, though a bad `--trials` or
+  `--top` is still refused.
