@@ -68,8 +68,13 @@ pub fn portion(reading: Reading, elapsed_cycles: Int, samples: Int) -> Estimate 
     0 <= count <= whole and (samples > 0 or count == 0)
   }
 
-  :about(whole) = total(reading, elapsed_cycles) else return :unmeasured
-  sample_count = reading.sample_count()
+  total(reading, elapsed_cycles).share(samples, reading.sample_count())
+}
+
+// The part of a total that goes with this many of its samples. Counting a reading's samples takes
+// as long as a pass over its profile, so a caller that wants every instruction's does that once.
+pub fn Estimate.share(self, samples: Int, sample_count: Int) -> Estimate {
+  :about(whole) = self else return self
   if sample_count == 0 { return :no_samples }
   :about(fraction_of(whole, samples, sample_count))
 }

@@ -22,3 +22,10 @@ test "what isn't known isn't shown as zero" {
   expect portion(Reading {}, 100, 0).shown() == "unmeasured"
   expect portion(Reading { cycles_on: 50, counted: 40 }, 100, 0).shown() == "no samples"
 }
+
+test Estimate.share {
+  :about(10), 1, 4  => :about(3)
+  :about(10), 0, 4  => :about(0)
+  :about(10), 0, 0  => :no_samples
+  :unmeasured, 0, 0 => :unmeasured
+}
