@@ -10,10 +10,12 @@ import ./isa
 import ./places
 import ./report
 import ./session
+import ./spreadsheet
 
 // Runs a program on an emulated processor, and sets its sampled profile beside the truth.
 type Command =
-  | run(program: cli.File, RunOptions)  // profile a byte program, or assembly if it's named *.asm
+  // profile a byte program, or assembly if it's named *.asm
+  | run(program: cli.File, RunOptions, OutputOptions)
   // say where PLACE's blame came from and went: an address, a range such as 4-9, or a label
   | explain(program: cli.File, place: Text, RunOptions)
   | assemble(source: cli.File, AssembleOptions)  // turn assembly into a byte program
@@ -31,12 +33,18 @@ data RunOptions {
   limit: Size?,                     // stop after N instructions
 }
 
+// These are apart from RunOptions so that `explain` refuses them.
+data OutputOptions {
+  csv: Bool,  // print only the profiles, as CSV with a row for every instruction
+}
+
 data AssembleOptions {
   out: cli.File,  // where to save the bytes
 }
 
 Command is cli.Cli
 RunOptions is cli.Cli { events as "-e --event", method as "--method" }
+OutputOptions is cli.Cli
 AssembleOptions is cli.Cli { out as "-o --out" }
 
 const program_faulted: u8 = 1
@@ -45,18 +53,26 @@ const could_not_run: u8 = 2
 fn main() -> u8 {
   command = cli.read<Command>("skid") catch e { return cli.report(e) }
   match command {
-    :run(file, options) => run(file, options)
+    :run(file, options, output) => run(file, options, output)
     :explain(file, place, options) => explain(file, place, options)
     :assemble(source, options) => assemble(source, options.out.path())
   }
 }
 
-fn run(file: cli.File, options: RunOptions) -> u8 {
+fn run(file: cli.File, options: RunOptions, output: OutputOptions) -> u8 {
   program = load(file, has_assembly_name(file)).program catch e { return refuse("{e}") }
+  if output.csv { return run_for_csv(program, options) }
+
   plan = plan_for(options)
   outcome = session.run(program, plan)
   view = report.View { method: options.method, top: options.top }
   print_report(report.render(program, plan, outcome, view), outcome.stop)
+}
+
+fn run_for_csv(program: isa.Program, options: RunOptions) -> u8 {
+  plan = session.Plan { ..plan_for(options), trials: 1 }  // The profiles come from the first.
+  outcome = session.run(program, plan)
+  print_report(spreadsheet.render(program, plan.events, outcome, options.method), outcome.stop)
 }
 
 fn explain(file: cli.File, place_text: Str, options: RunOptions) -> u8 {
