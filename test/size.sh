@@ -25,6 +25,13 @@ expect_text "instructions  6,553,402  6,553,402  6,553,402  6,553,402  6,553,402
 "$PROGRAM" explain full.asm at65532 --trials 65535 > report
 expect_text "Here: addresses 65532 to 65535."
 
+# The CSV has every instruction, with a sample on each, and the trials that it doesn't show are free.
+"$PROGRAM" run full.bin --csv -e instructions -e loads --period 1 --skid 0 --trials 65535 > report
+[ "$(wc -l < report)" -eq 65537 ]
+expect_text '65532,"load r2, 65532",100,100,100,100,100,100'
+expect_text '65535,"halt",1,1,1,0,0,0'
+[ "$(awk -F, 'NR > 1 { sum += $(NF - 3) } END { print sum }' report)" -eq 6553402 ]
+
 # One more instruction is too many.
 { cat full.bin; head -c 4 full.bin; } > over.bin
 code=0

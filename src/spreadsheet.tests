@@ -1,0 +1,82 @@
+import csv
+import ./counter { Interval, Sampling }
+import ./scenes { Limit, Scene, program_from, table_in }
+import ./session { Plan }
+
+// Reads the CSV back with the library's reader. It comes from a single trial, as it does in main.
+fn records_of(program: Program, plan: Plan, method: Method) -> List<Row> {
+  text = render(program, plan.events, session.run(program, Plan { ..plan, trials: 1 }), method)
+  expect text.ends_with("\n") and text.count("\n") == 1 + program.size
+  expect text.count("\"") == 2 * program.size
+  csv.rows(text, ',')
+}
+
+// Returns the numbers and words in the rest of a report's line, without its shares and bars.
+fn plain_cells(line: Str, label: Str) -> List<Text> {
+  line.trim_prefix(label)
+    .words()
+    .filter(cell => not cell.ends_with("%") and not cell.starts_with("#"))
+    .map(cell => cell.replace(",", ""))
+}
+
+test "the CSV agrees with the printed report" (scene: Scene) {
+  (program, plan) = (program_from(scene.seed), scene.plan())
+  outcome = session.run(program, plan)
+  view = report.View { method: scene.method, top: program.size }
+  printed = report.render(program, plan, outcome, view)
+  records = records_of(program, plan, scene.method)
+
+  for place, event in plan.events {
+    column = 2 + 3 * place
+    expect records[0][column..column + 3]
+      == ["{event.name}_exact", "{event.name}_samples", "{event.name}_estimated"]
+
+    totals = plain_cells(table_in(printed, "TOTALS")[1 + place], event.name)
+    is_measured = totals[1] != "unmeasured"
+    has_samples = is_measured and totals[totals.size - 2] != "0"
+    profile_lines = table_in(printed, event.name.upper_ascii())
+    reading = outcome.trials(scene.method, event)[0]
+
+    for at, record in records[1..] {
+      [exact, samples, estimated] = record[column..column + 3] else panic("that's three cells")
+      label = "{record[0]}: {record[1]} "
+
+      // The report leaves out an instruction that caused nothing and wasn't blamed.
+      shown = profile_lines
+          .first_where(found => found.starts_with(label))
+          .map(found => plain_cells(found, label))
+        else ["0", "0"]
+      expect exact == shown[0]
+      if is_measured {
+        expect samples == "{reading.samples.get(Address(at)) else 0}"
+        expect estimated == if has_samples { shown[1] } else { "" }
+      } else {
+        expect samples == "unmeasured" and estimated == "unmeasured"
+      }
+    }
+
+    expect "{column_sum(records, column)}" == totals[0]
+    if is_measured {
+      expect "{column_sum(records, column + 1)}" == totals[totals.size - 2]
+    }
+  }
+}
+
+fn column_sum(records: [Row], column: Int) -> Int {
+  records[1..].sum(record => record[column].to_int() else panic("{record} has no number"))
+}
+
+test "any program and setting gives each instruction one row, as wide as the header" (
+  seed: Int,
+  slice_cycles: Interval,
+  sampling: Sampling,
+  limit: Limit,
+) {
+  program = program_from(seed)
+  plan = Plan { events: copy Event.all, slice_cycles, sampling, limit }
+  records = records_of(program, plan, sampling.method)
+  expect records.size == 1 + program.size and records.all(record => record.size == 23)
+  for address, instruction in program {
+    expect records[1 + address][..2] == ["{address}", assembly.disassemble(instruction)]
+  }
+}
