@@ -18,8 +18,15 @@ pub spec fn portion_text(reading: Reading, elapsed_cycles: Int, samples: Int) ->
   all_samples = reading.samples.values().sum()
   if reading.cycles_on <= 0 { return "unmeasured" }
   if all_samples <= 0 { return "no samples" }
+  decimal_with_commas(portion_count(reading, elapsed_cycles, samples))
+}
+
+// The number that the report and the CSV both give for them.
+pub spec fn portion_count(reading: Reading, elapsed_cycles: Int, samples: Int) -> Int {
+  require reading.cycles_on > 0, reading.samples.values().sum() > 0
+
   whole = nearest(reading.counted * elapsed_cycles, reading.cycles_on)
-  decimal_with_commas(nearest(whole * samples, all_samples))
+  nearest(whole * samples, reading.samples.values().sum())
 }
 
 spec fn nearest(numerator: Int, denominator: Int) -> Int {

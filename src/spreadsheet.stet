@@ -18,6 +18,8 @@ pub fn render(program: Program, chosen: [Event], outcome: Outcome, method: Metho
 fn line(row: Row) -> Text { row.join(",") + "\n" }
 
 fn header(chosen: [Event]) -> Row {
+  claim result.size == 2 + 3 * chosen.size
+
   var row: Row = ["address", "instruction"]
   for event in chosen {
     row.append(["{event.name}_exact", "{event.name}_samples", "{event.name}_estimated"])
@@ -29,13 +31,34 @@ fn header(chosen: [Event]) -> Row {
 // What all of an event's rows have in common.
 type Profile { event: Event, reading: read Reading, total: Estimate, sample_count: Int }
 
+spec fn Profile.is_from(self, outcome: Outcome) -> Bool {
+  outcome.fits(@reading, @event)
+    and @total == estimate.total(@reading, outcome.elapsed_cycles)
+    and @sample_count == @reading.samples.values().sum()
+}
+
 fn profile_of(outcome: Outcome, method: Method, event: Event) -> Profile {
+  claim result.event == event and result.is_from(outcome)
+  claim outcome.trials(method, event).first() is some(first) and identical(result.reading, first)
+
   reading = outcome.trials(method, event)[0]
   total = estimate.total(reading, outcome.elapsed_cycles)
   Profile { event, reading, total, sample_count: reading.sample_count() }
 }
 
 fn rows(program: Program, chosen: [Event], outcome: Outcome, method: Method) -> List<Row> {
+  claim result.size == program.size
+  claim every address, row in result {
+    row.size == header(chosen).size and row[0] == signed_decimal(address)
+  }
+
+  claim every address, row in result {
+    every at, event in chosen {
+      outcome.trials(method, event).first() is some(reading)
+        and shows_event(row[2 + 3 * at..5 + 3 * at], outcome, event, reading, Address.wrap(address))
+    }
+  }
+
   profiles = chosen.map(event => profile_of(outcome, method, event))
   List.filled_by(program.size, at => instruction_row(program, Address(at), outcome, profiles))
 }
@@ -46,18 +69,54 @@ fn instruction_row(
   outcome: Outcome,
   profiles: [Profile],
 ) -> Row {
+  proved require every profile in profiles { profile.is_from(outcome) }
+
+  claim result.size == 2 + 3 * profiles.size and result[0] == signed_decimal(address)
+  claim every at, profile in profiles {
+    shows_event(result[2 + 3 * at..5 + 3 * at], outcome, profile.event, profile.reading, address)
+  }
+
   // Assembly has no quotes of its own to escape.
   var row: Row = ["{address}", "\"{assembly.disassemble(program[address])}\""]
   for profile in profiles { row.append(event_cells(outcome, profile, address)) }
   row
 }
 
+// The numbers are the ones that the report's rows are proved to show.
+spec fn shows_event(
+  cells: [Text],
+  outcome: Outcome,
+  event: Event,
+  reading: Reading,
+  address: Address,
+) -> Bool {
+  samples = reading.samples.get(address) else 0
+  cells.size == 3
+    and address < outcome.truth.rows.size
+    and cells[0] == signed_decimal(outcome.truth.rows[address][Int(event)])
+    and if not outcome.had_a_turn(event) {
+      cells[1] == "unmeasured" and cells[2] == "unmeasured"
+    } else if reading.samples.values().sum() == 0 {
+      cells[1] == "0" and cells[2] == ""
+    } else {
+      reading.cycles_on > 0
+        and reading.samples.values().sum() > 0
+        and cells[1] == signed_decimal(samples)
+        and cells[2]
+          == signed_decimal(estimate.portion_count(reading, outcome.elapsed_cycles, samples))
+    }
+}
+
 fn event_cells(outcome: Outcome, profile: Profile, address: Address) -> List<Text> {
+  proved require profile.is_from(outcome)
+
+  claim shows_event(result, outcome, profile.event, profile.reading, address)
+
   exact = outcome.truth.count(profile.event, address)
   samples = profile.reading.samples.get(address) else 0
   match profile.total.share(samples, profile.sample_count) {
     :about(count) => ["{exact}", "{samples}", "{count}"]
-    :no_samples => ["{exact}", "{samples}", ""]
+    :no_samples => ["{exact}", "0", ""]
 
     // A 0 or a blank would be charted as an event that was watched and didn't happen.
     :unmeasured => ["{exact}", "unmeasured", "unmeasured"]
