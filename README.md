@@ -35,11 +35,43 @@ More to try:
 A program runs until it halts, or for `--limit` instructions. The exit code is 1 if it divides by
 zero or leaves its code, and 2 for a bad file, option or place, or output that can't be written.
 
+## The profile as CSV
+`skid run PROGRAM --csv` prints the profiles that `run` shows with the same options, in place of the
+whole report. After a header, it has a row for every instruction, by address, even one that never
+ran, so two runs line up.
+
+    tmp/skid run examples/locked.asm -e misses --csv
+
+Here's part of that:
+
+    address,instruction,misses_exact,misses_samples,misses_estimated
+    4,"load r3, r2",300000,0,0
+    5,"mul r3, 3",0,0,0
+    6,"add r3, r1",0,0,0
+    7,"xor r3, 85",0,0,0
+    8,"store r3, r2",0,0,0
+    9,"unlock",0,300,300000
+
+The instruction is always in double quotes, and no other cell is. Numbers are plain digits. Each
+chosen event has three columns, in the report's order:
+
+- **`_exact`** has the events that the instruction caused.
+- **`_samples`** has the samples that blame it.
+- **`_estimated`** has its estimate, rounded as in the report. That's 0 if no sample blames it, and
+  empty if the event has no samples anywhere.
+
+An event that never had a turn on a counter has `unmeasured` in every row of its `_samples` and
+`_estimated`, so that it can't be taken for zero. Choose fewer events or a shorter `--slice` to give
+it one.
+
+`--top` and `--trials` change nothing in the CSV. Exit codes and messages are `run`'s, and after a
+fault the CSV covers what ran before it. `explain` refuses `--csv`.
+
 ## Where the blame came from
-`skid explain PROGRAM PLACE` takes `run`'s options, and explains the trial whose profile `run` shows
-with them, so `--trials` changes nothing. PLACE is a decimal address, an inclusive range such as
-`4-9`, or an assembly label, which covers up to the next label at a higher address, or to the
-program's end.
+`skid explain PROGRAM PLACE` takes `run`'s options other than `--csv`, and explains the trial whose
+profile `run` shows with them, so `--trials` changes nothing. PLACE is a decimal address, an
+inclusive range such as `4-9`, or an assembly label, which covers up to the next label at a higher
+address, or to the program's end.
 
     tmp/skid explain examples/locked.asm 9 -e cycles --top 3
 
@@ -144,6 +176,12 @@ These are proved for every program and setting, in runs that finish:
   alone, or is `unmeasured` if the event had no turn. These are only tested: `held` and the reason
   for each loss, against a plain model; the rows' order; reading PLACE; and that `explain` takes the
   very samples that `run` does, so that knowing their causes changes no estimate.
+- **The CSV** has one row for each instruction, by address, with as many cells as the header. Its
+  exact counts and samples are those of the exact profile and the counter's reading, and its
+  estimates follow the same formula as the report's. They're empty if the event has no samples, and
+  an event that never had a turn has `unmeasured` for both samples and estimates. These are only
+  tested: the columns' names, the assembly and its quotes, joining the cells into lines, and that
+  `--csv`, which runs just one trial, takes the very samples that the report shows.
 - **No bytes can crash** the decoder or the processor. In the counters and the report, overflow and
   indexes are checked at run time, and tested on generated programs and at the largest sizes.
 
@@ -151,5 +189,5 @@ The proofs start from a run's settings, and stop at the cells of the report's ro
 options and making the settings from them, each row's address and assembly, the percentages and
 bars, the sentences, and putting the rows into printed tables are only tested.
 
-Nothing limits memory, which grows with the program's size, times `--trials` for `run`, and with the
-length of an assembly file. If it runs out, the command stops with no report.
+Nothing limits memory, which grows with the program's size, times `--trials` for `run` without
+`--csv`, and with the length of an assembly file. If it runs out, the command stops with no report.
