@@ -151,43 +151,43 @@ These are proved for every program and setting, in runs that finish:
 - **The exact profile** has each event of the run once, at the instruction that caused it, whatever
   the sampling settings. The run goes on until the program stops or reaches `--limit`.
 - **Turns** follow the rule under Sharing, with never more than two event types on counters. An
-  event's count and its time on a counter are those of the instructions that ran during its turns.
-- **Each sample** comes from an overflow of its own, and blames an instruction that ran during the
-  event's turns. A precise one blames the cause. Any other is at least `--skid` after the cause, and
-  is never in a locked section. Counting only the instructions in the event's turns, it's past
-  `--skid` plus `--jitter` only while a lock holds it back. Overflows come a period apart, and each
-  is a sample or is reported lost. Which ones are lost, as at the end of a turn, and the random
-  periods and delays within their ranges, are only tested, against a plain model.
-- **Each estimate** in the totals and the profiles is worked out as under Estimates, from the
-  counter's reading and the clock alone. The truth has a say only in which instructions get a row.
-  That nothing outside an event's turns sways the random draws or the losses is only tested.
-- **An event that never had a turn** has `unmeasured`, and no estimate, in its rows of the totals,
-  its profile, MISPLACED and REMEDIES.
-- **A remedy is called better** exactly when a fair coin would win as many of the trials that
-  weren't draws at most one time in forty, and likewise for worse. That holds for any number of
-  trials. It's the level of each verdict by itself, and a report has up to 28. An event that had a
-  turn goes without verdicts only if it never happened, or no trial sampled it. Measuring a trial's
-  error, which methods each column compares, and that every trial is run with random numbers of its
-  own, are only tested.
+  event is counted and timed during its turns, and at no other time.
+- **Overflows** come a period apart, and each gives one sample or is counted as lost. Which ones are
+  lost is only tested, and so is the rule that precise capture loses none.
+- **Each sample** blames an instruction that ran during the event's turns. A precise one blames the
+  cause. Any other is at least `--skid` after the cause, and is never in a locked section. Only a
+  lock makes it later than `--skid` plus `--jitter`, counting just the instructions in those turns.
+  That an interrupt never carries over into the event's next turn is only tested.
+- **Each estimate** is worked out as under Estimates, from nothing but the counter's count, its
+  samples and the clock.
+- **An event that never had a turn** is shown as `unmeasured`, and has no estimate, in the report,
+  the CSV and an explanation's HERE table.
+- **A remedy is called better** exactly when it wins so many trials that a fair coin would do as
+  well at most one time in forty, and likewise for worse. To win or lose a trial, it has to move the
+  error by at least a percentage point, and other trials don't count. Those odds are for each
+  verdict by itself, and a report has up to 28. An event that had a turn goes without verdicts only
+  if it never happened, or no trial sampled it. Measuring the errors, their averages in MISPLACED,
+  and which methods each column compares are only tested.
 - **An explanation** has each sample that blames the place once in CAME FROM, at the instruction
   that caused its overflow. Each overflow caused there is once in WENT TO, at the instruction that
-  was blamed or among the lost. Both tables' counts add up to HERE's, whatever `--top` is. HERE's
-  numbers are as described above, and its estimate comes from the counter's reading and the clock
-  alone, or is `unmeasured` if the event had no turn. These are only tested: `held` and the reason
-  for each loss, against a plain model; the rows' order; reading PLACE; and that `explain` takes the
-  very samples that `run` does, so that knowing their causes changes no estimate.
-- **The CSV** has one row for each instruction, by address, with as many cells as the header. Its
-  exact counts and samples are those of the exact profile and the counter's reading, and its
-  estimates follow the same formula as the report's. They're empty if the event has no samples, and
-  an event that never had a turn has `unmeasured` for both samples and estimates. These are only
-  tested: the columns' names, the assembly and its quotes, joining the cells into lines, and that
-  `--csv`, which runs just one trial, takes the very samples that the report shows.
-- **No bytes can crash** the decoder or the processor. In the counters and the report, overflow and
-  indexes are checked at run time, and tested on generated programs and at the largest sizes.
+  was blamed or among the lost. HERE's numbers are as described above, and both tables add up to
+  them, whatever `--top` is. `held` and the reason for each loss are only tested.
+- **The CSV** has one row for each instruction, by address, with as many cells as the header. Each
+  row has that instruction's exact counts, samples and estimates, and the estimates are empty if the
+  event had a turn but no samples. The quotes that keep an instruction in one cell are only tested.
+- **No bytes can crash** the decoder or the processor. Elsewhere, arithmetic and indexes are checked
+  as the command runs, and tested on generated programs and at the largest sizes.
 
-The proofs start from a run's settings, and stop at the cells of the report's rows. Reading the
-options and making the settings from them, each row's address and assembly, the percentages and
-bars, the sentences, and putting the rows into printed tables are only tested.
+These affect several of the rules above, and are only tested:
+
+- **Reading the command:** the options and PLACE, and making a run's settings from them.
+- **The random choices:** how periods and delays vary within their ranges, that every trial is run
+  with random numbers of its own, and that nothing outside an event's turns sways its samples.
+- **That `run`, `--csv` and `explain` take the very same samples.** So it's only tested that their
+  estimates agree, and that knowing a sample's true cause changes no estimate.
+- **Printing.** The proofs stop at the cells of each row. They leave out the headings and which rows
+  go under them, which instructions `--top` picks and their order, the addresses and assembly that
+  label the tables' rows, the CSV's assembly, the percentages, bars and sentences, and the layout.
 
 Nothing limits memory, which grows with the program's size, times `--trials` for `run` without
 `--csv`, and with the length of an assembly file. If it runs out, the command stops with no report.
