@@ -2,15 +2,16 @@
 
 import unicode
 import ./assembly
-import ./comparison { Comparison, Fraction, Suspect, share }
+import ./comparison { Comparison, Suspect, share }
 import ./counter { Method, Reading, Sampling }
 import ./cpu
 import ./estimate
 import ./events { Event }
 import ./isa { Address, Program }
+import ./percentage
 import ./session { Outcome, Plan }
 import ./truth
-import ./verdict
+import ./verdict { Errors }
 
 const bar_width = 10
 
@@ -262,10 +263,16 @@ fn findings_for(outcome: Outcome, event: Event) -> Findings {
     says_unmeasured(result.errors, 1) and says_unmeasured(result.verdicts, 1)
   }
 
-  // A column says just what the sign test makes of its own two methods' trials.
+  // A column says just what its own two methods' trials and printed averages have earned.
   spec is_compared = why_not_compared(outcome, event) is none
   claim result.verdicts.size == 1 + if is_compared { Question.all.size } else { 1 }
   claim if not is_compared { result.verdicts.get(1) == why_not_compared(outcome, event) }
+  claim if is_compared {
+    result.errors.size == 1 + Method.all.size and every method: Method {
+      result.errors[1 + Int(method)] == trial_errors(outcome, method, event).average.shown()
+    }
+  }
+
   claim if is_compared {
     every question: Question {
       verdict.says_result(
@@ -282,10 +289,13 @@ fn findings_for(outcome: Outcome, event: Event) -> Findings {
 
   errors = Method.all.map(method => trial_errors(outcome, method, event))
   verdicts = Question.all.map(
-    question => verdict.of_trials(errors[Int(question.before)], errors[Int(question.after)])
+    question => verdict.of_trials(
+      errors[Int(question.before)].trials,
+      errors[Int(question.after)].trials,
+    )
   )
   Findings {
-    errors: labeled(event.name, errors.map(trials => as_percent(mean(trials)))),
+    errors: labeled(event.name, errors.map(found => found.average.shown())),
     verdicts: labeled(event.name, verdicts.map(found => "{found.wording}")),
   }
 }
@@ -312,26 +322,23 @@ fn why_not_compared(outcome: Outcome, event: Event) -> Text? {
   if was_sampled { none } else { "no samples" }
 }
 
-fn trial_errors(outcome: Outcome, method: Method, event: Event) -> List<Fraction> {
+fn trial_errors(outcome: Outcome, method: Method, event: Event) -> Errors {
   // Each trial counts once, since a lucky one that was repeated would pass the sign test.
-  claim result.size == outcome.trials(method, event).size
+  claim result.trials.size == outcome.trials(method, event).size
   claim every trial, reading in outcome.trials(method, event) {
-    identical(result[trial], Comparison(outcome.truth, event, reading).error())
+    identical(result.trials[trial], Comparison(outcome.truth, event, reading).error())
   }
 
-  outcome.trials(method, event).map(reading => Comparison(outcome.truth, event, reading).error())
+  readings = outcome.trials(method, event)
+  Errors(readings.map(reading => Comparison(outcome.truth, event, reading).error()))
 }
-
-fn mean(errors: [Fraction]) -> F64 { errors.sum(error => error.to_float()) / F64(errors.size) }
 
 fn labeled(label: Str, take cells: Row) -> Row {
   cells.insert(0, label)
   cells
 }
 
-pub fn percent(part: Int, whole: Int) -> Text { as_percent(share(part, whole)) }
-
-fn as_percent(fraction: F64) -> Text { "{(100.0 * fraction).to_fixed(1)}%" }
+pub fn percent(part: Int, whole: Int) -> Text { percentage.of(share(part, whole)).shown() }
 
 pub fn quantity(count: Int, noun: Str) -> Text {
   "{count.with_commas()} {noun}{if count == 1 { "" } else { "s" }}"

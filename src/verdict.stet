@@ -4,6 +4,7 @@ part proofs/luck
 
 import big
 import ./comparison { Fraction }
+import ./percentage { Percentage }
 
 pub table Verdict | wording: Str {
   better          | "better"
@@ -11,11 +12,22 @@ pub table Verdict | wording: Str {
   unclear         | "no clear change"
 }
 
+// One method's error in each trial, and the figure that MISPLACED prints for them.
+pub type Errors { pub readonly trials: List<Fraction>, pub readonly average: Percentage }
+
+pub fn Errors.new(take trials: List<Fraction>) -> Errors {
+  require trials.size > 0
+
+  mean = trials.sum(error => error.to_float()) / F64(trials.size)
+  Errors { trials, average: percentage.of(mean) }
+}
+
 // Takes each trial's error without the remedy, and with it.
 pub fn of_trials(before: [Fraction], after: [Fraction]) -> Verdict {
   require before.size == after.size
 
-  claim result.is_earned(before, after)
+  claim (result is :better) == wins_beyond_luck(before, after)
+  claim (result is :worse) == loses_beyond_luck(before, after)
 
   // A remedy that always works is recognized.
   claim if trials_won(before, after) == before.size >= 6 { result is :better }
@@ -46,17 +58,30 @@ fn product(a: i128, b: i128) -> big.Integer {
 }
 
 // This has its own copy of the words, so that a slip in the table above can't change both.
-pub spec fn says_result(cell: [u8], before: [Fraction], after: [Fraction]) -> Bool {
+pub spec fn says_result(cell: [u8], before: Errors, after: Errors) -> Bool {
   (cell == "better" and Verdict.better.is_earned(before, after))
     or (cell == "worse" and Verdict.worse.is_earned(before, after))
     or (cell == "no clear change" and Verdict.unclear.is_earned(before, after))
 }
 
-spec fn Verdict.is_earned(self, before: [Fraction], after: [Fraction]) -> Bool {
-  if before.size != after.size { return false }
-  (wins, losses) = (trials_won(before, after), trials_lost(before, after))
-  (self is :better) == is_beyond_luck(wins, losses)
-    and (self is :worse) == is_beyond_luck(losses, wins)
+spec fn Verdict.is_earned(self, before: Errors, after: Errors) -> Bool {
+  before.trials.size == after.trials.size
+    and (self is :better)
+      == (wins_beyond_luck(before.trials, after.trials) and after.average < before.average)
+    and (self is :worse)
+      == (loses_beyond_luck(before.trials, after.trials) and after.average > before.average)
+}
+
+spec fn wins_beyond_luck(before: [Fraction], after: [Fraction]) -> Bool {
+  require before.size == after.size
+
+  is_beyond_luck(trials_won(before, after), trials_lost(before, after))
+}
+
+spec fn loses_beyond_luck(before: [Fraction], after: [Fraction]) -> Bool {
+  require before.size == after.size
+
+  is_beyond_luck(trials_lost(before, after), trials_won(before, after))
 }
 
 spec fn trials_won(before: [Fraction], after: [Fraction]) -> Int {

@@ -1,0 +1,11 @@
+// A share as it's printed, to one decimal place. A sentence or a verdict that rests on two printed
+// figures compares these, so that it can't go by a difference that the reader doesn't see.
+
+pub type Percentage = Decimal(1)
+
+// The digits come from `to_fixed`, which rounds exactly, where `from_float` can differ near a tie.
+pub fn of(fraction: F64) -> Percentage {
+  Percentage.read((100.0 * fraction).to_fixed(1)) else panic("a share is finite")
+}
+
+pub fn Percentage.shown(self) -> Text { "{self}%" }
