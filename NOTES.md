@@ -12,7 +12,8 @@
 3. An event type that never had a turn on a counter is shown as unmeasured, never as zero.
 4. No more than two event types are counted at once.
 5. An interrupt never lands early, or inside a locked section.
-6. I'm told that a remedy helps only if it won more trials than luck would explain.
+6. I'm told that a remedy is better or worse only if the trials show it beyond luck, and the averages
+   printed above it agree.
 7. No byte program can crash the emulator.
 8. Every overflow caused at the place that I ask about appears exactly once in WENT TO, and every
    sample that blames it exactly once in CAME FROM, with its true cause.

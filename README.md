@@ -116,7 +116,9 @@ sampled, unless you choose some with `-e`.
   proportion to the samples. An event with no turn is `unmeasured`. One that had a turn but gave no
   sample has a total, and `no samples` in its profile.
 - **Remedies.** Four methods watch the same run, each for `--trials` trials with different random
-  numbers. A remedy is better or worse if a sign test on those trials says so at the 5% level.
+  numbers. A remedy is better if a sign test on those trials says so at the 5% level, and its
+  average error, as MISPLACED prints it, is lower than that of the method it's compared with. It's
+  worse if the test says so and that figure is higher. Anything else is `no clear change`.
 
 ## The processor
 It has 16 unsigned 32-bit registers, of which r0 is always zero, and 65,536 words of data, apart
@@ -163,11 +165,11 @@ These are proved for every program and setting, in runs that finish:
 - **An event that never had a turn** is shown as `unmeasured`, and has no estimate, in the report,
   the CSV and an explanation's HERE table.
 - **A remedy is called better** exactly when it wins so many trials that a fair coin would do as
-  well at most one time in forty, and likewise for worse. To win or lose a trial, it has to move the
-  error by at least a percentage point, and other trials don't count. Those odds are for each
-  verdict by itself, and a report has up to 28. An event that had a turn goes without verdicts only
-  if it never happened, or no trial sampled it. Measuring the errors, their averages in MISPLACED,
-  and which methods each column compares are only tested.
+  well at most one time in forty, and its figure in MISPLACED is the lower one, and likewise for
+  worse. To win or lose a trial, it has to move the error by at least a percentage point, and other
+  trials don't count. Those odds are for each verdict by itself, and a report has up to 28. An event
+  that had a turn goes without verdicts only if it never happened, or no trial sampled it. Measuring
+  the errors, averaging and rounding them, and which methods each column compares are only tested.
 - **An explanation** has each sample that blames the place once in CAME FROM, at the instruction
   that caused its overflow. Each overflow caused there is once in WENT TO, at the instruction that
   was blamed or among the lost. HERE's numbers are as described above, and both tables add up to

@@ -250,7 +250,7 @@ fn remedies(plan: Plan, outcome: Outcome) -> Text {
     That's the share of events that the samples failed to place, averaged over {trials}.
 
     {unicode.format_table(verdict_rows, []).trim_end()}
-    A change is clear if it shows in more trials than luck would explain, and in at least six.
+    A change is clear if it shows in MISPLACED and in more trials than luck would explain (six at least).
 
     """
 }
@@ -289,10 +289,7 @@ fn findings_for(outcome: Outcome, event: Event) -> Findings {
 
   errors = Method.all.map(method => trial_errors(outcome, method, event))
   verdicts = Question.all.map(
-    question => verdict.of_trials(
-      errors[Int(question.before)].trials,
-      errors[Int(question.after)].trials,
-    )
+    question => verdict.of_errors(errors[Int(question.before)], errors[Int(question.after)])
   )
   Findings {
     errors: labeled(event.name, errors.map(found => found.average.shown())),

@@ -1,4 +1,4 @@
-// Decides whether a remedy reduced the error, by a sign test on paired trials.
+// Decides whether a remedy reduced the error, by a sign test on paired trials and their averages.
 
 part proofs/luck
 
@@ -22,7 +22,19 @@ pub fn Errors.new(take trials: List<Fraction>) -> Errors {
   Errors { trials, average: percentage.of(mean) }
 }
 
-// Takes each trial's error without the remedy, and with it.
+// Takes the errors without the remedy, and with it. The sign test ignores how much a trial is won
+// or lost by, so many small wins can hide a few large losses, which only the averages show.
+pub fn of_errors(before: Errors, after: Errors) -> Verdict {
+  claim result.is_earned(before, after)
+
+  match of_trials(before.trials, after.trials) {
+    :better if after.average < before.average => :better
+    :worse if after.average > before.average => :worse
+    else => :unclear
+  }
+}
+
+// What the sign test alone makes of each trial's error without the remedy, and with it.
 pub fn of_trials(before: [Fraction], after: [Fraction]) -> Verdict {
   require before.size == after.size
 

@@ -44,6 +44,29 @@ test "a change has to be large enough, and steady" {
   expect of_trials(per_mille([500; 6]), per_mille([0, 0, 0, 0, 600, 600])) == :unclear
 }
 
+// Nine of the ten trials gain two points, and the last ends with this error.
+fn mostly_gaining(last: Int) -> Errors { Errors(per_mille(List.filled(9, 480) + [last])) }
+
+test "a verdict needs the printed averages on its side" {
+  steady = Errors(per_mille([500; 10]))
+  for (last, average, forward, backward) in [
+    (674, "49.9%", Verdict.better, Verdict.worse),
+    (676, "50.0%", :unclear, :unclear),
+    (680, "50.0%", :unclear, :unclear),
+    (1000, "53.2%", :unclear, :unclear),
+  ] {
+    changed = mostly_gaining(last)
+    expect of_trials(steady.trials, changed.trials) == :better
+    expect changed.average.shown() == average
+    expect of_errors(steady, changed) == forward and of_errors(changed, steady) == backward
+  }
+}
+
+test "a lower average isn't enough, if luck would explain it" {
+  lucky = Errors(per_mille([0, 0, 0, 0, 600, 600]))
+  expect of_errors(Errors(per_mille([500; 6])), lucky) == :unclear
+}
+
 test "a point is told from a hair less, in the longest run" {
   point = i128.max_value() / 100
   before = Fraction { part: 29 * point, whole: 100 * point }
