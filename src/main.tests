@@ -887,3 +887,22 @@ test "a change that doesn't show in MISPLACED isn't clear" with scenarios {
     expect profiled(source, arguments) == CommandResult { stdout }
   })
 }
+
+const named_as_assembly = "--out ends in .asm, which is for assembly and not for bytes"
+
+test "assemble doesn't replace another source file" with scenarios {
+  with_examples(() => {
+    write_file("a.asm", "set r1, 7\nhalt\n")
+    write_file("b.asm", "nop\nhalt\n")
+    expect run_command("assemble a.asm -o b.asm") == refusal(named_as_assembly)
+
+    stdout = """
+      address,instruction,instructions_exact,instructions_samples,instructions_estimated
+      0,"nop",1,1,1
+      1,"halt",1,1,1
+
+      """
+    expect run_command("run --limit 9 b.asm -e instructions --period 1 --skid 0 --csv")
+      == CommandResult { stdout }
+  })
+}
