@@ -47,6 +47,14 @@ RunOptions is cli.Cli { events as "-e --event", method as "--method" }
 OutputOptions is cli.Cli
 AssembleOptions is cli.Cli { out as "-o --out" }
 
+// No command writes to a file that's named as assembly, or over a program that it has loaded.
+claim before io.save(out, _, _) {
+  not out.display().ends_with(".asm")
+    and every load(source, _) returned _ { io.is_same_file(source.path(), out) returned false }
+}
+
+claim never uses files except [files.read, io.save]
+
 const program_faulted: u8 = 1
 const could_not_run: u8 = 2
 
