@@ -22,6 +22,7 @@
 11. Where the report gives an instruction's exact count or estimate as a number, the CSV has the same
     number.
 12. In the CSV, every instruction has exactly one row, and every row has as many cells as the header.
+13. `assemble` never writes to an output named *.asm, or over its own source.
 
 ## Other rules
 - The operations that an interrupt can't land inside are any single instruction, however long it
@@ -44,7 +45,8 @@
 - An instruction that faults causes no events, and the report covers what ran before it.
 - Locks don't nest: one `unlock` ends the section.
 - `jump` counts as a branch, and is never mispredicted. A store can miss, as a load can.
-- `assemble` refuses to overwrite its source.
+- `assemble` refuses an output named *.asm before it reads the source, so that's the reason it gives
+  if the source is bad too, or is that same file.
 - `explain` calls a place of one instruction `address 4`, even if it was given as `4-4` or a label.
 - A place's addresses are decimal digits alone, so `04` is 4, and `+4` and `0x4` are refused.
 - A byte program has no labels. A program that can't be loaded is refused before its place is read.

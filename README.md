@@ -35,6 +35,10 @@ More to try:
 A program runs until it halts, or for `--limit` instructions. The exit code is 1 if it divides by
 zero or leaves its code, and 2 for a bad file, option or place, or output that can't be written.
 
+`assemble` refuses an output whose name, as given, ends in `.asm`, whether or not it exists, and
+refuses its own source under any name. It writes nothing, and exits with 2. **Any other output that
+exists is replaced,** even if it holds assembly, as `b.ASM`, `b.s` or a link to `b.asm` may.
+
 ## The profile as CSV
 `skid run PROGRAM --csv` prints the profiles that `run` shows with the same options, in place of the
 whole report. After a header, it has a row for every instruction, by address, even one that never
@@ -177,6 +181,8 @@ These are proved for every program and setting, in runs that finish:
 - **The CSV** has one row for each instruction, by address, with as many cells as the header. Each
   row has that instruction's exact counts, samples and estimates, and the estimates are empty if the
   event had a turn but no samples. The quotes that keep an instruction in one cell are only tested.
+- **`assemble` never saves** to a name that ends in `.asm`, or to a file that the system has said is
+  its source, and nothing else writes a file. That it does save other outputs is only tested.
 - **No bytes can crash** the decoder or the processor. Elsewhere, arithmetic and indexes are checked
   as the command runs, and tested on generated programs and at the largest sizes.
 

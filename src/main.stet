@@ -39,7 +39,7 @@ data OutputOptions {
 }
 
 data AssembleOptions {
-  out: cli.File,  // where to save the bytes
+  out: cli.File,  // where to save the bytes, which can't be named *.asm
 }
 
 Command is cli.Cli
@@ -115,6 +115,10 @@ fn plan_for(options: RunOptions) -> session.Plan {
 }
 
 fn assemble(source: cli.File, out: Path) -> u8 {
+  if out.display().ends_with(".asm") {
+    return refuse("--out ends in .asm, which is for assembly and not for bytes")
+  }
+
   {
     program = load(source, is_assembly: true).program
     if io.is_same_file(source.path(), out) { return refuse("--out would overwrite the source") }

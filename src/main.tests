@@ -183,8 +183,7 @@ test "bad input is refused" with scenarios {
       expect run_command("run none {option} 0").stderr.starts_with("skid: {option}")
     }
 
-    expect run_command("assemble late.asm -o ./late.asm")
-      == refusal("--out would overwrite the source")
+    expect run_command("assemble late.asm -o ./late.asm") == refusal(named_as_assembly)
     expect run_command("assemble bad.asm -o out").exit_code == 2 and read_file("out") is none
   })
 }
@@ -904,5 +903,31 @@ test "assemble doesn't replace another source file" with scenarios {
       """
     expect run_command("run --limit 9 b.asm -e instructions --period 1 --skid 0 --csv")
       == CommandResult { stdout }
+  })
+}
+
+test "an output named *.asm is refused even if it's new, or the source is bad" with scenarios {
+  with_examples(() => {
+    write_file("bad.asm", "frob")
+    for source in ["late.asm", "bad.asm", "none"] {
+      for out in ["new.asm", "./new.asm", ".asm", "new.bin.asm"] {
+        expect run_command("assemble {source} -o {out}") == refusal(named_as_assembly)
+        expect read_file_bytes(out.trim_prefix("./")) is none
+      }
+    }
+  })
+}
+
+test "a source is refused as its own output, and any other file is replaced" with scenarios {
+  with_examples(() => {
+    write_file("p.txt", "halt")
+    expect run_command("assemble p.txt -o ./p.txt") == refusal("--out would overwrite the source")
+    expect read_file("p.txt") == "halt"
+
+    for out in ["old.bin", "old.asm.bin", "old.ASM", "oldasm"] {
+      write_file(out, "nop\nnop")
+      expect run_command("assemble p.txt -o {out}") == CommandResult {}
+      expect read_file_bytes(out) == [0, 0, 0, 0]
+    }
   })
 }
