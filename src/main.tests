@@ -931,3 +931,25 @@ test "a source is refused as its own output, and any other file is replaced" wit
     }
   })
 }
+
+test "a comment ends at a carriage return, in every command" with scenarios {
+  with_examples(() => {
+    source = "set r1, 2 ; twice\ragain: nop ; wait\r\nsub r1, 1\njnz r1, again\r\rhalt\r"
+    stdout = """
+      address,instruction,instructions_exact,instructions_samples,instructions_estimated
+      0,"set r1, 2",1,1,1
+      1,"nop",2,2,2
+      2,"sub r1, 1",2,2,2
+      3,"jnz r1, 1",2,2,2
+      4,"halt",1,1,1
+
+      """
+    expect profiled(source, "-e instructions --period 1 --skid 0 --csv") == CommandResult { stdout }
+    expect explained(source, "again").stdout.contains("Here: addresses 1 to 4.")
+
+    write_file("three.asm", "nop ; a\rnop\rhalt\r")
+    expect run_command("assemble three.asm -o three.bin") == CommandResult {}
+    expect read_file_bytes("three.bin") == [1, 0, 0, 0, 1, 0, 0, 0, 0, 0, 0, 0]
+    expect profiled("nop\r\n\n\r; four\rfrob", "") == refusal("p.asm: line 5: unknown instruction")
+  })
+}
