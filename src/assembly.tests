@@ -55,3 +55,51 @@ test problem_with {
 
 expect assemble("nop\n\n; three\nfrob") fails SyntaxError { line_number: 4, .. }
 expect assemble("; nothing") fails :empty
+
+table Ending | text: Str {
+  lf         | "\n"
+  cr         | "\r"
+  cr_lf      | "\r\n"
+}
+
+type Line = blank | comment | instruction | commented | labeled | mistake
+
+fn Line.text(self, line_number: Int) -> Text {
+  match self {
+    :blank => ""
+    :comment => "; halt"
+    :instruction => "set r1, {line_number}"
+    :commented => "set r1, {line_number} ; halt"
+    :labeled => "at{line_number}: set r1, {line_number}"
+    :mistake => "frob"
+  }
+}
+
+test "any mix of line endings gives the same program, labels and line numbers" (
+  lines: List<(Line, Ending)>,
+  last_ending: Ending?,
+  has_byte_order_mark: Bool,
+) {
+  var source: Text = if has_byte_order_mark { "\u{feff}" } else { "" }
+  var program = List<Instruction>(), labels = Labels(), mistakes = List<Int>(), line_number = 0
+  for (line, ending) in lines {
+    // This line feed only completes the ending before it.
+    is_same_ending = source.ends_with("\r") and line is :blank and ending is :lf
+    if not is_same_ending { line_number += 1 }
+
+    source.add(line.text(line_number) + ending.text)
+    if line is :mistake { mistakes.push(line_number) }
+    if line is :labeled { labels["at{line_number}"] = program.size }
+    if line is :instruction | :commented | :labeled {
+      program.push(Instruction { op: :set, a: 1, constant: u16(line_number) })
+    }
+  }
+
+  source.add("halt{last_ending?.text else ""}")
+  program.push(Instruction { op: :halt })
+  if mistakes.first() is some(first) {
+    expect assemble(source) fails SyntaxError { line_number: found, .. } and found == first
+  } else {
+    expect assemble_labeled(source) == Labeled { program, labels }
+  }
+}
