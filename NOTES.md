@@ -23,6 +23,7 @@
     number.
 12. In the CSV, every instruction has exactly one row, and every row has as many cells as the header.
 13. `assemble` never writes to an output named *.asm, or over its own source.
+14. A program's line endings never change what it assembles to.
 
 ## Other rules
 - The operations that an interrupt can't land inside are any single instruction, however long it

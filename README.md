@@ -146,14 +146,15 @@ taken, and branches that are a multiple of 256 addresses apart share one.
 
 A byte program has up to 65,536 instructions of four bytes: the opcode, 16 times ra plus the register
 in x, and the constant or target, low byte first. Addresses count instructions. In assembly, which
-is any file named *.asm, `name:` is a label and `;` starts a comment.
+is any file named *.asm, `name:` is a label and `;` starts a comment. A line ends at a line feed, a
+carriage return, or the two as CR LF, and a file may mix them.
 
 ## What's proved, and what's tested
 These are proved for every program and setting, in runs that finish:
 
 - **The processor** does what's described above, and causes the events that go with it.
   src/machine.stet is that description. Which bytes or assembly mean which instruction is only
-  tested.
+  tested, and so is the rule that line endings don't change it.
 - **The exact profile** has each event of the run once, at the instruction that caused it, whatever
   the sampling settings. The run goes on until the program stops or reaches `--limit`.
 - **Turns** follow the rule under Sharing, with never more than two event types on counters. An

@@ -32,8 +32,10 @@ pub data Labeled { program: isa.Program, labels: Labels }
 pub fn assemble(source: Str) -> isa.Program { assemble_labeled(source).program }
 
 pub fn assemble_labeled(source: Str) -> Labeled {
+  // `lines` doesn't end a line at a carriage return by itself.
+  with_line_feeds = source.replace("\r\n", "\n").replace("\r", "\n")
   var labels = Labels(), statements = List<Statement>()
-  for index, line in source.lines() {
+  for index, line in with_line_feeds.lines() {
     line_number = index + 1
     (label, text) = split_line(line)
     if label is some(name) {
