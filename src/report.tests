@@ -1,6 +1,6 @@
 import ./counter { Interval }
 import ./events { Step }
-import ./scenes { Limit, Scene, program_from, table_in }
+import ./scenes { Limit, Scene, Small, program_from, table_in }
 
 // Each event starts its first turn at a tick of its own, so that's all that has to be counted.
 fn events_with_a_turn(steps: [Step], slice: Int) -> Int {
@@ -75,9 +75,8 @@ fn named_by(lines: [Text], start: Str) -> Int? {
   line.trim_prefix(start).cut(':').0.to_int()
 }
 
-test "the sentences on who's blamed agree with the profile above them" (scene: Scene) {
-  program = program_from(scene.seed)
-  plan = Plan { ..scene.plan(), events: [:cycles] }
+fn expect_true_sentences(program: Program, scene: Scene, limit: Size) {
+  plan = Plan { ..scene.plan(), events: [:cycles], limit }
   outcome = session.run(program, plan)
   lines = table_in(render(program, plan, outcome, View { method: scene.method, top: 1 }), "CYCLES")
 
@@ -88,11 +87,27 @@ test "the sentences on who's blamed agree with the profile above them" (scene: S
 
   most_caused = rows.map(row => row.0).max() else 0
   most_samples = rows.map(row => row.1).max() else 0
-  is_mistaken = not rows.has((most_caused, most_samples))
+
+  // It's no mistake if one of the most sampled would be printed with the leader's percentage.
+  total = outcome.elapsed_cycles
+  is_mistaken = total > 0 and not rows.any(((caused, samples)) => {
+    samples == most_samples and percent(caused, total) == percent(most_caused, total)
+  })
+
   expect named_by(lines, "The samples blame `").map(at => rows[at].1)
     == if is_mistaken { most_samples } else { none }
   expect named_by(lines, "The real leader is `").map(at => rows[at].0)
     == if is_mistaken { most_caused } else { none }
+}
+
+test "the sentences on who's blamed agree with the profile above them" (scene: Scene) {
+  expect_true_sentences(program_from(scene.seed), scene, scene.limit)
+}
+
+test "the sentences on who's blamed need a lead that shows" (scene: Scene, thousands: Small) {
+  // One load's miss is a lead of 40 cycles, which shows in the shorter runs and not in the longer.
+  program = assembly.assemble("again: load r1, 0\nload r2, 1\nload r3, 2\njump again")
+  expect_true_sentences(program, scene, 1000 * thousands)
 }
 
 // Half of the total difference between the two profiles' shares.
