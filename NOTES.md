@@ -36,6 +36,8 @@
   happened at other times.
 - The totals and profiles come from the first trial of `--method`. An event that never happened has
   a total, and no profile.
+- The sentences on who's blamed and the real leader are left out if they'd give the same percentage.
+  They may name an instruction that `--top` has folded into `others`.
 - Turns are the same in every trial and method, so no remedy changes an estimated total.
 - A trial with no samples has an error of 100%, and one in which a remedy moves the error by less
   than a percentage point is a draw.

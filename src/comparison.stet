@@ -3,6 +3,7 @@
 import ./counter { Reading }
 import ./events { Event }
 import ./isa { Address }
+import ./percentage { Percentage }
 import ./truth { Truth }
 
 pub data Suspect { address: Address, caused: Int, samples: Int }
@@ -74,12 +75,16 @@ fn Comparison.prominence(self, suspect: Suspect) -> F64 {
 
 pub data Mistake { blamed: Suspect, culprit: Suspect }
 
-// Returns none unless the samples' leader caused fewer events than another instruction did. A tie
-// for the most samples is settled in the profiler's favor.
+// Returns none unless the samples' leader caused a smaller share than another instruction did, as
+// those are printed. A tie for the most samples is settled in the profiler's favor.
 pub fn Comparison.mistake(self) -> Mistake? {
   blamed = try @suspects.max_by(suspect => (suspect.samples, suspect.caused))
   culprit = try @suspects.max_by(suspect => suspect.caused)
-  if blamed.caused < culprit.caused { Mistake { blamed, culprit } } else { none }
+  if @caused_by(blamed) < @caused_by(culprit) { Mistake { blamed, culprit } } else { none }
+}
+
+pub fn Comparison.caused_by(self, suspect: Suspect) -> Percentage {
+  percentage.of(share(suspect.caused, @total_caused))
 }
 
 pub fn share(part: Int, whole: Int) -> F64 {

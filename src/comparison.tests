@@ -39,6 +39,8 @@ test "only a clear mistake is called one" {
   expect blamed_and_culprit([(9, 5), (1, 1)]) is none
   expect blamed_and_culprit([(1, 5), (9, 5), (1, 5)]) is none
   expect blamed_and_culprit([(4, 0), (4, 5), (4, 0)]) is none
+  expect blamed_and_culprit([(1002, 0), (1000, 5)]) is none
+  expect blamed_and_culprit([(1003, 0), (1000, 5)]) == (1, 0)
   expect blamed_and_culprit([(1, 0), (9, 0)]) is none
   expect blamed_and_culprit([]) is none
 }

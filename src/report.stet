@@ -221,7 +221,7 @@ pub fn listing(program: Program, address: Address) -> Text {
 }
 
 fn role(program: Program, suspect: Suspect, compared: Comparison) -> Text {
-  caused = percent(suspect.caused, compared.total_caused)
+  caused = compared.caused_by(suspect).shown()
   "`{listing(program, suspect.address).trim()}`, which caused {caused}"
 }
 
