@@ -31,3 +31,27 @@ printf 'set r1, 50\nagain: add r2, 1\nload r3, r2\nnop\nsub r1, 1\njnz r1, again
 { cat small.asm; yes nop | head -n 65529; } > padded.asm
 expect_as_quick run --period 3 --slice 10 --trials 10000
 grep -q "averaged over 10,000 trials" padded.out
+
+# A loop with every event, and this many unused instructions before it, inside it and after it.
+with_gaps() {
+  awk -v before="$1" -v inside="$2" -v after="$3" '
+    function gap(size, n) { for (n = 0; n < size; n++) print "load r4, " n }
+    BEGIN {
+      print "set r1, 50\njump again"
+      gap(before)
+      print "again: add r2, 16\nlock\nload r3, r2\njump rest"
+      gap(inside)
+      print "rest: store r3, r2\nunlock\nsub r1, 1\njnz r1, again\nhalt"
+      gap(after)
+    }'
+}
+
+# It holds wherever they are, for every command, and whether or not the trials have samples.
+with_gaps 0 0 0 > small.asm
+for gaps in "65525 0 0" "0 65525 0" "0 0 65525"; do
+  with_gaps $gaps > padded.asm
+  expect_as_quick run --period 3 --slice 100 --jitter 2 --method both --top 65536 --trials 5000
+  expect_as_quick run --period 5000 --slice 100 --trials 5000
+  expect_as_quick run --csv -e cycles --period 3 --trials 65535
+  expect_as_quick explain again --period 3 --slice 100 --trials 65535
+done
