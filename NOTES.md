@@ -44,6 +44,7 @@
 - An event that had a turn has `no events` in MISPLACED and REMEDIES if it never happened, and
   `no samples` if no trial of any method sampled it.
 - Each instruction's estimate is rounded by itself, so a profile may not add up exactly to its total.
+- An instruction that never ran costs time once, and not again for each trial.
 - The same program, options and seed give the same report.
 - An instruction that faults causes no events, and the report covers what ran before it.
 - Locks don't nest: one `unlock` ends the section.

@@ -198,5 +198,6 @@ These affect several of the rules above, and are only tested:
   go under them, which instructions `--top` picks and their order, the addresses and assembly that
   label the tables' rows, the CSV's assembly, the percentages, bars and sentences, and the layout.
 
-Nothing limits memory, which grows with the program's size, times `--trials` for `run` without
-`--csv`, and with the length of an assembly file. If it runs out, the command stops with no report.
+Nothing limits memory. It grows with the program's size, with the length of an assembly file, and
+for `run` without `--csv`, with the instructions that were sampled times `--trials`. If it runs out,
+the command stops with no report.

@@ -50,13 +50,20 @@ pub fn Fraction.to_float(self) -> F64 { F64(@part) / F64(@whole) }
 
 // Returns the share of the exact profile that the sampled one fails to cover, from 0 to 1. That's
 // the total variation distance between them, or 1 if there are no samples to cover anything.
-pub fn Comparison.error(self) -> Fraction {
-  if @total_samples == 0 { return Fraction { part: 1, whole: 1 } }
-  part = @suspects.sum(suspect => {
-    max(i128(suspect.caused) * @total_samples - i128(suspect.samples) * @total_caused, 0)
-  })
+// This runs for every trial, so it's given the total, and visits only the sampled instructions.
+pub fn error(truth: Truth, event: Event, total_caused: Int, reading: Reading) -> Fraction {
+  proved require total_caused == truth.total(event)
 
-  Fraction { part, whole: i128(@total_caused) * @total_samples }
+  total_samples = reading.sample_count()
+  if total_samples == 0 { return Fraction { part: 1, whole: 1 } }
+
+  var covered: i128 = 0
+  for address, samples in reading.samples {
+    covered += min(i128(truth.count(event, address)) * total_samples, i128(samples) * total_caused)
+  }
+
+  whole = i128(total_caused) * total_samples
+  Fraction { part: whole - covered, whole }
 }
 
 // Returns those with the largest share of either profile, by address, and then all the others.

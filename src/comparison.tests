@@ -45,12 +45,26 @@ test "only a clear mistake is called one" {
   expect blamed_and_culprit([]) is none
 }
 
+fn error_of(rows: [(Int, Int)]) -> Fraction {
+  (truth, reading) = profiles(rows)
+  error(truth, :misses, truth.total(:misses), reading)
+}
+
 test "the error is the share that's in the wrong place" {
-  expect compare([(30, 3), (10, 1)]).error().to_float() == 0.0
-  expect compare([(30, 1), (10, 1)]).error().to_float() == 0.25
-  expect compare([(5, 9), (5, 0), (5, 0), (5, 0)]).error().to_float() == 0.75
-  expect compare([(30, 0), (0, 4)]).error().to_float() == 1.0
-  expect compare([(30, 0)]).error().to_float() == 1.0
+  expect error_of([(30, 3), (10, 1)]).to_float() == 0.0
+  expect error_of([(30, 1), (10, 1)]).to_float() == 0.25
+  expect error_of([(5, 9), (5, 0), (5, 0), (5, 0)]).to_float() == 0.75
+  expect error_of([(30, 0), (0, 4)]).to_float() == 1.0
+  expect error_of([(30, 0)]).to_float() == 1.0
+}
+
+test "the error is half of the difference over all instructions" (counts: List<(u8, u8)>) {
+  rows = counts.map(((caused, samples)) => (Int(caused), Int(samples)))
+  (all_caused, all_samples) = (rows.sum(row => row.0), rows.sum(row => row.1))
+  if all_caused == 0 or all_samples == 0 { return }
+
+  difference = rows.sum(((caused, samples)) => (caused * all_samples - samples * all_caused).abs())
+  expect error_of(rows) == Fraction { part: difference / 2, whole: all_caused * all_samples }
 }
 
 // Deals this many things among four instructions.
@@ -75,7 +89,7 @@ test "a trial is won, drawn or lost as whole numbers would have it" (seed: Int) 
   gain = covered(caused, after) * before.sum() - covered(caused, before) * after.sum()
   point = caused.sum() * before.sum() * after.sum() / 100
   errors = [before, after].map(samples => {
-    List.filled(6, compare(List.filled_by(4, at => (caused[at], samples[at]))).error())
+    List.filled(6, error_of(List.filled_by(4, at => (caused[at], samples[at]))))
   })
 
   expect verdict.of_trials(errors[0], errors[1])

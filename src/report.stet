@@ -323,11 +323,15 @@ fn trial_errors(outcome: Outcome, method: Method, event: Event) -> Errors {
   // Each trial counts once, since a lucky one that was repeated would pass the sign test.
   claim result.trials.size == outcome.trials(method, event).size
   claim every trial, reading in outcome.trials(method, event) {
-    identical(result.trials[trial], Comparison(outcome.truth, event, reading).error())
+    identical(
+      result.trials[trial],
+      comparison.error(outcome.truth, event, outcome.truth.total(event), reading),
+    )
   }
 
+  total = outcome.truth.total(event)
   readings = outcome.trials(method, event)
-  Errors(readings.map(reading => Comparison(outcome.truth, event, reading).error()))
+  Errors(readings.map(reading => comparison.error(outcome.truth, event, total, reading)))
 }
 
 fn labeled(label: Str, take cells: Row) -> Row {
