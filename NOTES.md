@@ -1,10 +1,7 @@
 # Notes
 
 ## Open questions about the spec
-- Is `unmeasured` what you want in the CSV for an event that never had a turn? The CSV ticket's words
-  would give it 0 samples and empty estimates, just like an event that was watched and never
-  happened. That breaks rule 3, so its samples and estimates say `unmeasured`, and a script that
-  sums those columns has to expect the word.
+None.
 
 ## Rules that must always hold
 1. The exact profile has every event once, at the instruction that caused it, however I sample.
