@@ -5,26 +5,22 @@ None.
 
 ## Rules that must always hold
 1. The exact profile has every event once, at the instruction that caused it, however I sample.
-2. An estimate uses nothing but what the counters revealed.
+2. An estimate uses nothing but what the counters revealed, so knowing a sample's true cause never
+   changes one.
 3. An event type that never had a turn on a counter is shown as unmeasured, never as zero.
 4. No more than two event types are counted at once.
-5. An interrupt never lands early, or inside a locked section.
+5. An interrupt never lands early, or inside an instruction or a locked section.
 6. I'm told that a remedy is better or worse only if the trials show it beyond luck, and the averages
    printed above it agree.
 7. No byte program can crash the emulator.
 8. Every overflow caused at the place that I ask about appears exactly once in WENT TO, and every
    sample that blames it exactly once in CAME FROM, with its true cause.
-9. `explain` and `run` never disagree about the same program and options.
-10. Knowing a sample's true cause never changes an estimate.
-11. Where the report gives an instruction's exact count or estimate as a number, the CSV has the same
-    number.
-12. In the CSV, every instruction has exactly one row, and every row has as many cells as the header.
-13. `assemble` never writes to an output named *.asm, or over its own source.
-14. A program's line endings never change what it assembles to.
+9. The report, the CSV and `explain` never disagree about the same program and options.
+10. In the CSV, every instruction has exactly one row, and every row has as many cells as the header.
+11. `assemble` never writes to an output named *.asm, or over its own source.
+12. A program's line endings never change what it assembles to.
 
 ## Other rules
-- The operations that an interrupt can't land inside are any single instruction, however long it
-  takes, and any section between `lock` and `unlock`.
 - The error that a remedy should reduce is the share of an event's profile that isn't on the
   instructions that caused it. The error in each total is shown separately.
 - A turn counts only if an instruction ran during it.
@@ -36,12 +32,11 @@ None.
 - The sentences on who's blamed and the real leader are left out if they'd give the same percentage.
   They may name an instruction that `--top` has folded into `others`.
 - Turns are the same in every trial and method, so no remedy changes an estimated total.
-- A trial with no samples has an error of 100%, and one in which a remedy moves the error by less
-  than a percentage point is a draw.
+- A trial with no samples has an error of 100%.
 - An event that had a turn has `no events` in MISPLACED and REMEDIES if it never happened, and
   `no samples` if no trial of any method sampled it.
 - Each instruction's estimate is rounded by itself, so a profile may not add up exactly to its total.
-- An instruction that never ran costs time once, and not again for each trial.
+- `--trials` adds no time to `--csv` or `explain`, and none for an instruction that never ran.
 - The same program, options and seed give the same report.
 - An instruction that faults causes no events, and the report covers what ran before it.
 - Locks don't nest: one `unlock` ends the section.
@@ -56,8 +51,3 @@ None.
 - A sample is `held` if it's later than the delay drawn for it, even if a larger draw of `--jitter`
   could have made it as late.
 - An `others` row adds up its instructions' counts and their `held`.
-- The memory that `explain` needs grows with the program's size, and not with its samples or
-  `--trials`.
-- A chosen event that never happened still has its three columns in the CSV.
-- The time and memory that `--csv` needs don't grow with `--trials`, though a bad `--trials` or
-  `--top` is still refused.
