@@ -1045,3 +1045,155 @@ test "a lead of a few cycles in the lockstep example isn't a mistake" with scena
     expect not lines.any(line => line.contains("which caused"))
   })
 }
+
+const three_rounds = """
+          set r1, 3
+  again:  load r2, r1
+          mul r2, 5
+          store r2, 32
+          sub r1, 1
+          jnz r1, again
+          halt
+  """
+
+test "a byte program takes four bytes an instruction, and has a report but no labels"
+    with scenarios {
+  with_examples(() => {
+    write_file("p.asm", three_rounds)
+    expect run_command("assemble p.asm -o p.bin") == CommandResult {}
+    expect read_file_bytes("p.bin")?.size == 28
+
+    stdout = """
+      The program halted after 17 instructions and 133 cycles.
+      Period: fixed at 1 event. Skid: 1 instruction. Slice: 100,000 cycles.
+
+      TOTALS  exact   estimated  error  on a counter  samples  lost
+      loads       3           3   none        100.0%        3     0
+      stores      3           3   none        100.0%        3     0
+      misses      2  unmeasured
+
+      LOADS           exact                      sampled
+      1: load r2, r1      3  100.0%  ##########        0    0.0%
+      2: mul r2, 5        0    0.0%                    3  100.0%  ##########
+      The samples blame `2: mul r2, 5`, which caused 0.0%.
+      The real leader is `1: load r2, r1`, which caused 100.0%.
+
+      STORES           exact                      sampled
+      3: store r2, 32      3  100.0%  ##########        0    0.0%
+      4: sub r1, 1         0    0.0%                    3  100.0%  ##########
+      The samples blame `4: sub r1, 1`, which caused 0.0%.
+      The real leader is `3: store r2, 32`, which caused 100.0%.
+
+      MISSES           exact                   sampled
+      1: load r2, r1       1  50.0%  #####  unmeasured
+      3: store r2, 32      1  50.0%  #####  unmeasured
+
+      MISPLACED       plain  random  precise  both
+      loads          100.0%  100.0%     0.0%  0.0%
+      stores         100.0%  100.0%     0.0%  0.0%
+      misses     unmeasured
+      That's the share of events that the samples failed to place, averaged over 10 trials.
+
+      REMEDIES  random period    precise capture  both    both vs. precise
+      loads     no clear change  better           better  no clear change
+      stores    no clear change  better           better  no clear change
+      misses    unmeasured
+      A change is clear if it shows in MISPLACED and in more trials than luck would explain (six at least).
+
+      """
+    expect run_command("run --limit 20000 p.bin -e loads -e stores -e misses --period 1 --skid 1")
+      == CommandResult { stdout }
+    expect run_command("explain --limit 9 p.bin again")
+      == refusal("`again` isn't an address, a range such as 4-9, or one of the program's labels")
+  })
+}
+
+test "a program that leaves its code gets a whole report" with scenarios {
+  with_examples(() => {
+    arguments = "-e cycles --period 1 --skid 1 --method random --trials 6"
+    stdout = """
+      The program found no instruction at address 3 after 3 instructions and 5 cycles.
+      Period: random around 1 event. Skid: 1 instruction. Slice: 100,000 cycles.
+
+      TOTALS  exact  estimated  error  on a counter  samples  lost
+      cycles      5          5   none        100.0%        1     4
+
+      CYCLES        exact                 sampled
+      0: mul r1, 2      3  60.0%  ######        0    0.0%
+      1: nop            1  20.0%  ##            5  100.0%  ##########
+      2: nop            1  20.0%  ##            0    0.0%
+      The samples blame `1: nop`, which caused 20.0%.
+      The real leader is `0: mul r1, 2`, which caused 60.0%.
+
+      MISPLACED  plain  random  precise  both
+      cycles     80.0%   80.0%     0.0%  0.0%
+      That's the share of events that the samples failed to place, averaged over 6 trials.
+
+      REMEDIES  random period    precise capture  both    both vs. precise
+      cycles    no clear change  better           better  no clear change
+      A change is clear if it shows in MISPLACED and in more trials than luck would explain (six at least).
+
+      """
+    expect profiled("mul r1, 2\nnop\nnop\n", arguments) == CommandResult {
+      exit_code: 1,
+      stdout,
+      stderr: "skid: the program found no instruction at address 3\n",
+    }
+  })
+}
+
+test "with a limit of 0, every event is unmeasured" with scenarios {
+  with_examples(() => {
+    stdout = """
+      The program reached the limit after 0 instructions and 0 cycles.
+      Period: fixed at 1,000 events. Skid: 3 to 5 instructions. Slice: 100,000 cycles.
+
+      TOTALS  exact   estimated  error  on a counter  samples  lost
+      cycles      0  unmeasured
+      loads       0  unmeasured
+
+      MISPLACED       plain  random  precise  both
+      cycles     unmeasured
+      loads      unmeasured
+      That's the share of events that the samples failed to place, averaged over 10 trials.
+
+      REMEDIES  random period  precise capture  both  both vs. precise
+      cycles    unmeasured
+      loads     unmeasured
+      A change is clear if it shows in MISPLACED and in more trials than luck would explain (six at least).
+
+      """
+    expect profiled(three_rounds, "-e cycles -e loads --jitter 2 --limit 0")
+      == CommandResult { stdout }
+  })
+}
+
+test "the CSV has an unmeasured event's exact counts beside the others' samples" with scenarios {
+  with_examples(() => {
+    arguments = "--csv -e loads -e stores -e misses --period 1 --skid 1"
+    stdout = """
+      address,instruction,loads_exact,loads_samples,loads_estimated,stores_exact,stores_samples,stores_estimated,misses_exact,misses_samples,misses_estimated
+      0,"set r1, 3",0,0,0,0,0,0,0,unmeasured,unmeasured
+      1,"load r2, r1",3,0,0,0,0,0,1,unmeasured,unmeasured
+      2,"mul r2, 5",0,3,3,0,0,0,0,unmeasured,unmeasured
+      3,"store r2, 32",0,0,0,3,0,0,1,unmeasured,unmeasured
+      4,"sub r1, 1",0,0,0,0,3,3,0,unmeasured,unmeasured
+      5,"jnz r1, 1",0,0,0,0,0,0,0,unmeasured,unmeasured
+      6,"halt",0,0,0,0,0,0,0,unmeasured,unmeasured
+
+      """
+    expect profiled(three_rounds, arguments) == CommandResult { stdout }
+  })
+}
+
+test "a refusal names the line under mixed line endings, or the bytes that are short"
+    with scenarios {
+  with_examples(() => {
+    expect profiled("nop ; one\rnop\r\nnop\n\rjump nowhere\nhalt\n", "")
+      == refusal("p.asm: line 5: unknown label")
+
+    write_file("p.bin", "abcde")
+    expect run_command("run --limit 9 p.bin")
+      == refusal("p.bin: the last instruction has fewer than 4 bytes")
+  })
+}
