@@ -3,7 +3,7 @@
 import ./counter { Reading }
 import ./events { Event }
 import ./isa { Address }
-import ./percentage { Percentage }
+import ./percentage { Percentage, share }
 import ./truth { Truth }
 
 pub data Suspect { address: Address, caused: Int, samples: Int }
@@ -91,11 +91,5 @@ pub fn Comparison.mistake(self) -> Mistake? {
 }
 
 pub fn Comparison.caused_by(self, suspect: Suspect) -> Percentage {
-  percentage.of(share(suspect.caused, @total_caused))
-}
-
-pub fn share(part: Int, whole: Int) -> F64 {
-  require whole > 0
-
-  F64(part) / F64(whole)
+  percentage.of(suspect.caused, @total_caused)
 }

@@ -3,21 +3,23 @@
 part proofs/explanation
 
 import unicode
+import ./cells { Row, listing, quantity, says_unmeasured }
 import ./counter { Reading }
 import ./estimate
 import ./events { Event, Step }
 import ./history { History }
 import ./isa { Address, Program }
 import ./ledger { Ledger, Loss, Tallies, Tally }
+import ./percentage
 import ./places { Place }
-import ./report { Row }
 import ./session { Focus, Outcome, Plan }
+import ./summary
 import ./truth { Truth }
 
 // The outcome comes from a plan with this focus.
 pub fn render(program: Program, plan: Plan, focus: Focus, outcome: Outcome, top: Size) -> Text {
   var sections: List<Text> = [
-    "{report.summary(plan, outcome, focus.method)}Here: {addresses(focus.place)}.\n",
+    "{summary.render(plan, outcome, focus.method)}Here: {addresses(focus.place)}.\n",
     here(plan, focus, outcome),
   ]
   for event in plan.events {
@@ -52,7 +54,7 @@ fn here_row(outcome: Outcome, focus: Focus, event: Event) -> Row {
       and if outcome.had_a_turn(event) {
         shows_ledger(result, outcome.ledger(event), reading)
       } else {
-        report.says_unmeasured(result, 2)
+        says_unmeasured(result, 2)
       }
   }
 
@@ -151,21 +153,21 @@ fn sample_lines(program: Program, tallies: Tallies, top: Size) -> List<Line> {
   claim split_top(tallies, top) is (listed, others)
     and result.size == listed.size + Int(others.size > 0)
     and every at, entry in listed {
-      result[at].label == report.listing(program, entry.key)
+      result[at].label == listing(program, entry.key)
         and result[at].count == entry.value.samples
         and result[at].held == entry.value.held
     }
 
   (listed, others) = split_top(tallies, top)
   var lines = listed.map(entry => Line {
-    label: report.listing(program, entry.key),
+    label: listing(program, entry.key),
     count: entry.value.samples,
     held: entry.value.held,
   })
 
   if not others.is_empty() {
     lines.push(Line {
-      label: report.quantity(others.size, "other"),
+      label: quantity(others.size, "other"),
       count: others.sum(entry => entry.value.samples),
       held: others.sum(entry => entry.value.held),
     })
@@ -198,7 +200,7 @@ fn breakdown_row(line: Line, total: Int) -> Row {
     and result[0] == line.label
     and result[1] == decimal_with_commas(line.count)
 
-  var row: Row = [line.label, line.count.with_commas(), report.percent(line.count, total)]
+  var row: Row = [line.label, line.count.with_commas(), percentage.of(line.count, total).shown()]
   if line.held is some(held) { row.push(held.with_commas()) }
   row
 }

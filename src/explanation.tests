@@ -1,5 +1,6 @@
 import ./assembly
 import ./counter { Interval, Method, Sampling }
+import ./report
 import ./scenes { Limit, Scene, program_from, table_in }
 
 fn explained(program: Program, plan: Plan, method: Method, place: Place, top: Size) -> Text {

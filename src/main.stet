@@ -11,6 +11,7 @@ import ./places
 import ./report
 import ./session
 import ./spreadsheet
+import ./summary
 
 // Runs a program on an emulated processor, and sets its sampled profile beside the truth.
 type Command =
@@ -100,7 +101,7 @@ fn print_report(text: Str, stop: cpu.Stop?) -> u8 {
   io.with_stdout(add => add(text)) catch e { return refuse("{e}") }
 
   if stop is none | some(:halted) { return 0 }
-  io.report(program_faulted, "skid: the program {system.unquoted_line(report.ending(stop))}")
+  io.report(program_faulted, "skid: the program {system.unquoted_line(summary.ending(stop))}")
 }
 
 fn plan_for(options: RunOptions) -> session.Plan {

@@ -1,4 +1,4 @@
-fn shown_for(fraction: F64) -> Text { of(fraction).shown() }
+fn shown_for(fraction: F64) -> Text { of_share(fraction).shown() }
 
 test shown_for {
   0.0     => "0.0%"
@@ -10,7 +10,7 @@ test shown_for {
 }
 
 test "two shares are equal just if they're printed alike" (a: u16, b: u16) {
-  (first, second) = (of(F64(a) / 65_535.0), of(F64(b) / 65_535.0))
+  (first, second) = (of(a, 65_535), of(b, 65_535))
   expect (first == second) == (first.shown() == second.shown())
   expect a > b or first <= second
 }

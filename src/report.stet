@@ -1,21 +1,19 @@
 // Sets what the profilers found beside the truth.
 
 import unicode
-import ./assembly
-import ./comparison { Comparison, Suspect, share }
-import ./counter { Method, Reading, Sampling }
-import ./cpu
+import ./cells { Row, listing, quantity, says_unmeasured }
+import ./comparison { Comparison, Suspect }
+import ./counter { Method, Reading }
 import ./estimate
 import ./events { Event }
-import ./isa { Address, Program }
+import ./isa { Program }
 import ./percentage
 import ./session { Outcome, Plan }
+import ./summary
 import ./truth
 import ./verdict { Errors }
 
 const bar_width = 10
-
-pub type Row = List<Text>
 
 pub data View {
   method: Method,  // The totals and profiles are those of this method's first trial.
@@ -24,7 +22,7 @@ pub data View {
 
 pub fn render(program: Program, plan: Plan, outcome: Outcome, view: View) -> Text {
   var sections: List<Text> = [
-    summary(plan, outcome, view.method),
+    summary.render(plan, outcome, view.method),
     totals(plan, outcome, view.method),
   ]
   for event in plan.events {
@@ -33,34 +31,6 @@ pub fn render(program: Program, plan: Plan, outcome: Outcome, view: View) -> Tex
 
   sections.push(remedies(plan, outcome))
   sections.join("\n")
-}
-
-pub fn summary(plan: Plan, outcome: Outcome, method: Method) -> Text {
-  instructions = quantity(outcome.truth.total(:instructions), "instruction")
-  cycles = quantity(outcome.elapsed_cycles, "cycle")
-  regularity = if method.is_random { "random around" } else { "fixed at" }
-  period = quantity(plan.sampling.period, "event")
-  slice = quantity(plan.slice_cycles, "cycle")
-  """
-    The program {ending(outcome.stop)} after {instructions} and {cycles}.
-    Period: {regularity} {period}. Skid: {skid(plan.sampling, method)}. Slice: {slice}.
-
-    """
-}
-
-fn skid(sampling: Sampling, method: Method) -> Text {
-  if method.is_precise { return "none, with precise capture" }
-  longest = quantity(Int(sampling.skid) + sampling.jitter, "instruction")
-  if sampling.jitter == 0 { longest } else { "{Int(sampling.skid).with_commas()} to {longest}" }
-}
-
-pub fn ending(stop: cpu.Stop?) -> Text {
-  match stop {
-    none => "reached the limit"
-    some(:halted) => "halted"
-    some(:divided_by_zero(address)) => "divided by zero at address {address}"
-    some(:left_program(address)) => "found no instruction at address {address}"
-  }
 }
 
 fn totals(plan: Plan, outcome: Outcome, method: Method) -> Text {
@@ -93,11 +63,6 @@ spec fn shows_total(row: [Text], outcome: Outcome, event: Event, reading: Readin
     }
 }
 
-// The row ends with that word, so no number stands beside it.
-pub spec fn says_unmeasured(row: [Text], column: Int) -> Bool {
-  row.size == column + 1 and row.last() == "unmeasured"
-}
-
 fn totals_row(outcome: Outcome, event: Event, reading: Reading) -> Row {
   claim if outcome.fits(reading, event) { shows_total(result, outcome, event, reading) }
 
@@ -108,7 +73,7 @@ fn totals_row(outcome: Outcome, event: Event, reading: Reading) -> Row {
   if estimated is :about(count) {
     row.append([
       relative_error(count, exact),
-      percent(reading.cycles_on, outcome.elapsed_cycles),
+      percentage.of(reading.cycles_on, outcome.elapsed_cycles).shown(),
       reading.sample_count().with_commas(),
       reading.lost.with_commas(),
     ])
@@ -119,7 +84,8 @@ fn totals_row(outcome: Outcome, event: Event, reading: Reading) -> Row {
 
 fn relative_error(estimated: Int, exact: Int) -> Text {
   if estimated == exact { return "none" }
-  "{if estimated > exact { "+" } else { "-" }}{percent((estimated - exact).abs(), exact)}"
+  sign = if estimated > exact { "+" } else { "-" }
+  "{sign}{percentage.of((estimated - exact).abs(), exact).shown()}"
 }
 
 fn profile(program: Program, outcome: Outcome, event: Event, view: View) -> Text {
@@ -215,11 +181,6 @@ fn profile_row(
   row
 }
 
-pub fn listing(program: Program, address: Address) -> Text {
-  padded = "{address}".pad_start("{program.size - 1}".size)
-  "{padded}: {assembly.disassemble(program[address])}"
-}
-
 fn role(program: Program, suspect: Suspect, compared: Comparison) -> Text {
   caused = compared.caused_by(suspect).shown()
   "`{listing(program, suspect.address).trim()}`, which caused {caused}"
@@ -227,7 +188,7 @@ fn role(program: Program, suspect: Suspect, compared: Comparison) -> Text {
 
 fn share_cells(part: Int, whole: Int) -> List<Text> {
   width = bar_width.mul_div(part, whole, :half_up) else panic("a share is part of a whole")
-  [percent(part, whole), "#".repeat(width)]
+  [percentage.of(part, whole).shown(), "#".repeat(width)]
 }
 
 table Question | heading: Str       | before: Method | after: Method {
@@ -337,10 +298,4 @@ fn trial_errors(outcome: Outcome, method: Method, event: Event) -> Errors {
 fn labeled(label: Str, take cells: Row) -> Row {
   cells.insert(0, label)
   cells
-}
-
-pub fn percent(part: Int, whole: Int) -> Text { percentage.of(share(part, whole)).shown() }
-
-pub fn quantity(count: Int, noun: Str) -> Text {
-  "{count.with_commas()} {noun}{if count == 1 { "" } else { "s" }}"
 }

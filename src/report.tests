@@ -1,4 +1,6 @@
-import ./counter { Interval }
+import ./assembly
+import ./counter { Interval, Sampling }
+import ./cpu
 import ./events { Step }
 import ./scenes { Limit, Scene, Small, program_from, table_in }
 
@@ -91,7 +93,8 @@ fn expect_true_sentences(program: Program, scene: Scene, limit: Size) {
   // It's no mistake if one of the most sampled would be printed with the leader's percentage.
   total = outcome.elapsed_cycles
   is_mistaken = total > 0 and not rows.any(((caused, samples)) => {
-    samples == most_samples and percent(caused, total) == percent(most_caused, total)
+    samples == most_samples
+      and percentage.of(caused, total).shown() == percentage.of(most_caused, total).shown()
   })
 
   expect named_by(lines, "The samples blame `").map(at => rows[at].1)

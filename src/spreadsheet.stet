@@ -1,11 +1,11 @@
 // Writes the report's profiles as CSV, with a row for every instruction.
 
 import ./assembly
+import ./cells { Row }
 import ./counter { Method, Reading }
 import ./estimate { Estimate }
 import ./events { Event }
 import ./isa { Address, Program }
-import ./report { Row }
 import ./session { Outcome }
 
 // The profiles are those of this method's first trial, as in the report.

@@ -1,5 +1,6 @@
 import csv
 import ./counter { Interval, Sampling }
+import ./report
 import ./scenes { Limit, Scene, program_from, table_in }
 import ./session { Plan }
 

@@ -19,7 +19,7 @@ pub fn Errors.new(take trials: List<Fraction>) -> Errors {
   require trials.size > 0
 
   mean = trials.sum(error => error.to_float()) / F64(trials.size)
-  Errors { trials, average: percentage.of(mean) }
+  Errors { trials, average: percentage.of_share(mean) }
 }
 
 // Takes the errors without the remedy, and with it. The sign test ignores how much a trial is won
