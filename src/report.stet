@@ -1,19 +1,17 @@
 // Sets what the profilers found beside the truth.
 
 import unicode
-import ./cells { Row, listing, quantity, says_unmeasured }
-import ./comparison { Comparison, Suspect }
-import ./counter { Method, Reading }
+import ./cells { Row, quantity, says_unmeasured }
+import ./comparison
+import ./counter { Method }
 import ./estimate
 import ./events { Event }
 import ./isa { Program }
-import ./percentage
+import ./profile_table
 import ./session { Outcome, Plan }
 import ./summary
-import ./truth
+import ./totals
 import ./verdict { Errors }
-
-const bar_width = 10
 
 pub data View {
   method: Method,  // The totals and profiles are those of this method's first trial.
@@ -23,172 +21,16 @@ pub data View {
 pub fn render(program: Program, plan: Plan, outcome: Outcome, view: View) -> Text {
   var sections: List<Text> = [
     summary.render(plan, outcome, view.method),
-    totals(plan, outcome, view.method),
+    totals.render(plan, outcome, view.method),
   ]
   for event in plan.events {
-    if outcome.truth.total(event) > 0 { sections.push(profile(program, outcome, event, view)) }
+    if outcome.truth.total(event) > 0 {
+      sections.push(profile_table.render(program, outcome, event, view.method, view.top))
+    }
   }
 
   sections.push(remedies(plan, outcome))
   sections.join("\n")
-}
-
-fn totals(plan: Plan, outcome: Outcome, method: Method) -> Text {
-  var rows = totals_rows(plan, outcome, method)
-  rows.insert(0, ["TOTALS", "exact", "estimated", "error", "on a counter", "samples", "lost"])
-  unicode.format_table(rows, [:left, :right, :right, :right, :right, :right, :right])
-}
-
-fn totals_rows(plan: Plan, outcome: Outcome, method: Method) -> List<Row> {
-  claim result.size == plan.events.size
-  claim every at, event in plan.events {
-    outcome.trials(method, event).first() is some(reading)
-      and shows_total(result[at], outcome, event, reading)
-  }
-
-  plan.events.map(event => totals_row(outcome, event, outcome.trials(method, event)[0]))
-}
-
-spec fn shows_total(row: [Text], outcome: Outcome, event: Event, reading: Reading) -> Bool {
-  row.size >= 3
-    and row[0] == event.name
-    and row[1] == decimal_with_commas(events.count_in(outcome.steps, event))
-    and row[2] == estimate.total_text(reading, outcome.elapsed_cycles)
-    and if outcome.had_a_turn(event) {
-      row.size == 7
-        and row[5] == decimal_with_commas(reading.samples.values().sum())
-        and row[6] == decimal_with_commas(reading.lost)
-    } else {
-      says_unmeasured(row, 2)
-    }
-}
-
-fn totals_row(outcome: Outcome, event: Event, reading: Reading) -> Row {
-  claim if outcome.fits(reading, event) { shows_total(result, outcome, event, reading) }
-
-  exact = outcome.truth.total(event)
-  proof truth.total_is_exact(outcome.truth, outcome.steps, event)
-  estimated = estimate.total(reading, outcome.elapsed_cycles)
-  var row: Row = [event.name, exact.with_commas(), estimated.shown()]
-  if estimated is :about(count) {
-    row.append([
-      relative_error(count, exact),
-      percentage.of(reading.cycles_on, outcome.elapsed_cycles).shown(),
-      reading.sample_count().with_commas(),
-      reading.lost.with_commas(),
-    ])
-  }
-
-  row
-}
-
-fn relative_error(estimated: Int, exact: Int) -> Text {
-  if estimated == exact { return "none" }
-  sign = if estimated > exact { "+" } else { "-" }
-  "{sign}{percentage.of((estimated - exact).abs(), exact).shown()}"
-}
-
-fn profile(program: Program, outcome: Outcome, event: Event, view: View) -> Text {
-  var rows = profile_rows(program, outcome, event, view)
-  rows.insert(0, [event.name.upper_ascii(), "exact", "", "", "sampled"])
-  table_text = unicode.format_table(rows, [:left, :right, :right, :left, :right, :right, :left])
-
-  compared = Comparison(outcome.truth, event, outcome.trials(view.method, event)[0])
-  mistake = compared.mistake() else return table_text
-  table_text
-    + "The samples blame {role(program, mistake.blamed, compared)}.\n"
-    + "The real leader is {role(program, mistake.culprit, compared)}.\n"
-}
-
-fn profile_rows(program: Program, outcome: Outcome, event: Event, view: View) -> List<Row> {
-  claim outcome.trials(view.method, event).first() is some(reading)
-    and Comparison(outcome.truth, event, reading).split_top(view.top) is (top, others)
-    and result.size == top.size + Int(others.size > 0)
-    and (every at, suspect in top {
-      shows_portion(result[at], outcome, event, reading, [suspect])
-        and result[at][0] == listing(program, suspect.address)
-    })
-    and (others.size == 0 or shows_portion(result[top.size], outcome, event, reading, others))
-  claim if not outcome.had_a_turn(event) {
-    every row in result { says_unmeasured(row, 4) }
-  }
-
-  reading = outcome.trials(view.method, event)[0]
-  compared = Comparison(outcome.truth, event, reading)
-  (top, others) = compared.split_top(view.top)
-  proof permutation_all(
-    top + others,
-    compared.suspects,
-    suspect => suspect.is_from(outcome.truth, event, reading),
-  )
-  prove every suspect in top { suspect.is_from(outcome.truth, event, reading) }
-  prove every suspect in others { suspect.is_from(outcome.truth, event, reading) }
-
-  var rows = top.map(
-    suspect => profile_row(
-      listing(program, suspect.address),
-      [suspect],
-      compared,
-      reading,
-      outcome.elapsed_cycles,
-    )
-  )
-  if not others.is_empty() {
-    rows.push(
-      profile_row(quantity(others.size, "other"), others, compared, reading, outcome.elapsed_cycles)
-    )
-  }
-
-  rows
-}
-
-// The truth decides which instructions get a row, and has no other part in the estimate.
-spec fn shows_portion(
-  row: [Text],
-  outcome: Outcome,
-  event: Event,
-  reading: Reading,
-  group: [Suspect],
-) -> Bool {
-  row.size >= 5
-    and (every suspect in group { suspect.is_from(outcome.truth, event, reading) })
-    and row[1] == decimal_with_commas(group.sum(suspect => suspect.caused))
-    and row[4] == estimate.portion_text(
-      reading,
-      outcome.elapsed_cycles,
-      group.sum(suspect => suspect.samples),
-    )
-}
-
-fn profile_row(
-  label: Str,
-  group: [Suspect],
-  compared: Comparison,
-  reading: Reading,
-  elapsed_cycles: Int,
-) -> Row {
-  claim result.size == (if compared.total_samples > 0 { 7 } else { 5 }) and result[0] == label
-  claim result[1] == decimal_with_commas(group.sum(suspect => suspect.caused))
-  claim result[4]
-    == estimate.portion_text(reading, elapsed_cycles, group.sum(suspect => suspect.samples))
-
-  caused = group.sum(suspect => suspect.caused)
-  samples = group.sum(suspect => suspect.samples)
-  var row: Row = [label, caused.with_commas()]
-  row.append(share_cells(caused, compared.total_caused))
-  row.push(estimate.portion(reading, elapsed_cycles, samples).shown())
-  if compared.total_samples > 0 { row.append(share_cells(samples, compared.total_samples)) }
-  row
-}
-
-fn role(program: Program, suspect: Suspect, compared: Comparison) -> Text {
-  caused = compared.caused_by(suspect).shown()
-  "`{listing(program, suspect.address).trim()}`, which caused {caused}"
-}
-
-fn share_cells(part: Int, whole: Int) -> List<Text> {
-  width = bar_width.mul_div(part, whole, :half_up) else panic("a share is part of a whole")
-  [percentage.of(part, whole).shown(), "#".repeat(width)]
 }
 
 table Question | heading: Str       | before: Method | after: Method {

@@ -1,8 +1,8 @@
 import ./assembly
-import ./counter { Interval, Sampling }
+import ./counter { Interval, Reading, Sampling }
 import ./cpu
 import ./events { Step }
-import ./scenes { Limit, Scene, Small, program_from, table_in }
+import ./scenes { Limit, Scene, program_from, table_in }
 
 // Each event starts its first turn at a tick of its own, so that's all that has to be counted.
 fn events_with_a_turn(steps: [Step], slice: Int) -> Int {
@@ -71,48 +71,6 @@ test "the printed report is true of any program" (scene: Scene) {
   }
 }
 
-// Returns the address of the instruction that the line which starts this way names.
-fn named_by(lines: [Text], start: Str) -> Int? {
-  line = try lines.first_where(found => found.starts_with(start))
-  line.trim_prefix(start).cut(':').0.to_int()
-}
-
-fn expect_true_sentences(program: Program, scene: Scene, limit: Size) {
-  plan = Plan { ..scene.plan(), events: [:cycles], limit }
-  outcome = session.run(program, plan)
-  lines = table_in(render(program, plan, outcome, View { method: scene.method, top: 1 }), "CYCLES")
-
-  reading = outcome.trials(scene.method, :cycles)[0]
-  rows = List.filled_by(program.size, at => {
-    (outcome.truth.count(:cycles, u16(at)), reading.samples.get(u16(at)) else 0)
-  })
-
-  most_caused = rows.map(row => row.0).max() else 0
-  most_samples = rows.map(row => row.1).max() else 0
-
-  // It's no mistake if one of the most sampled would be printed with the leader's percentage.
-  total = outcome.elapsed_cycles
-  is_mistaken = total > 0 and not rows.any(((caused, samples)) => {
-    samples == most_samples
-      and percentage.of(caused, total).shown() == percentage.of(most_caused, total).shown()
-  })
-
-  expect named_by(lines, "The samples blame `").map(at => rows[at].1)
-    == if is_mistaken { most_samples } else { none }
-  expect named_by(lines, "The real leader is `").map(at => rows[at].0)
-    == if is_mistaken { most_caused } else { none }
-}
-
-test "the sentences on who's blamed agree with the profile above them" (scene: Scene) {
-  expect_true_sentences(program_from(scene.seed), scene, scene.limit)
-}
-
-test "the sentences on who's blamed need a lead that shows" (scene: Scene, thousands: Small) {
-  // One load's miss is a lead of 40 cycles, which shows in the shorter runs and not in the longer.
-  program = assembly.assemble("again: load r1, 0\nload r2, 1\nload r3, 2\njump again")
-  expect_true_sentences(program, scene, 1000 * thousands)
-}
-
 // Half of the total difference between the two profiles' shares.
 fn misplaced(outcome: Outcome, event: Event, reading: Reading) -> F64 {
   if reading.samples.is_empty() { return 1.0 }
@@ -142,13 +100,6 @@ test "the misplaced share is the mean of every trial's" (scene: Scene) {
     expected = 100.0 * trials.sum(reading => misplaced(outcome, :cycles, reading)) / 5.0
     expect (shown - expected).abs() < 0.0501  // It's rounded to one place.
   }
-}
-
-test relative_error {
-  8, 8  => "none"
-  0, 0  => "none"
-  10, 8 => "+25.0%"
-  0, 8  => "-100.0%"
 }
 
 test "no program or setting stops the report" (

@@ -1,0 +1,65 @@
+// The report's TOTALS table, which sets each event's estimated total beside its exact one.
+
+import unicode
+import ./cells { Row, says_unmeasured }
+import ./counter { Method, Reading }
+import ./estimate
+import ./events { Event }
+import ./percentage
+import ./session { Outcome, Plan }
+import ./truth
+
+pub fn render(plan: Plan, outcome: Outcome, method: Method) -> Text {
+  var rows = totals_rows(plan, outcome, method)
+  rows.insert(0, ["TOTALS", "exact", "estimated", "error", "on a counter", "samples", "lost"])
+  unicode.format_table(rows, [:left, :right, :right, :right, :right, :right, :right])
+}
+
+fn totals_rows(plan: Plan, outcome: Outcome, method: Method) -> List<Row> {
+  claim result.size == plan.events.size
+  claim every at, event in plan.events {
+    outcome.trials(method, event).first() is some(reading)
+      and shows_total(result[at], outcome, event, reading)
+  }
+
+  plan.events.map(event => totals_row(outcome, event, outcome.trials(method, event)[0]))
+}
+
+spec fn shows_total(row: [Text], outcome: Outcome, event: Event, reading: Reading) -> Bool {
+  row.size >= 3
+    and row[0] == event.name
+    and row[1] == decimal_with_commas(events.count_in(outcome.steps, event))
+    and row[2] == estimate.total_text(reading, outcome.elapsed_cycles)
+    and if outcome.had_a_turn(event) {
+      row.size == 7
+        and row[5] == decimal_with_commas(reading.samples.values().sum())
+        and row[6] == decimal_with_commas(reading.lost)
+    } else {
+      says_unmeasured(row, 2)
+    }
+}
+
+fn totals_row(outcome: Outcome, event: Event, reading: Reading) -> Row {
+  claim if outcome.fits(reading, event) { shows_total(result, outcome, event, reading) }
+
+  exact = outcome.truth.total(event)
+  proof truth.total_is_exact(outcome.truth, outcome.steps, event)
+  estimated = estimate.total(reading, outcome.elapsed_cycles)
+  var row: Row = [event.name, exact.with_commas(), estimated.shown()]
+  if estimated is :about(count) {
+    row.append([
+      relative_error(count, exact),
+      percentage.of(reading.cycles_on, outcome.elapsed_cycles).shown(),
+      reading.sample_count().with_commas(),
+      reading.lost.with_commas(),
+    ])
+  }
+
+  row
+}
+
+fn relative_error(estimated: Int, exact: Int) -> Text {
+  if estimated == exact { return "none" }
+  sign = if estimated > exact { "+" } else { "-" }
+  "{sign}{percentage.of((estimated - exact).abs(), exact).shown()}"
+}
