@@ -43,29 +43,6 @@ pub fn Comparison.new(truth: Truth, event: Event, reading: Reading) -> Compariso
   Comparison { suspects, total_caused: truth.total(event), total_samples: reading.sample_count() }
 }
 
-// An error is kept exact, so that rounding can't decide a trial.
-pub data Fraction { part: i128, whole: i128 } where whole > 0
-
-pub fn Fraction.to_float(self) -> F64 { F64(@part) / F64(@whole) }
-
-// Returns the share of the exact profile that the sampled one fails to cover, from 0 to 1. That's
-// the total variation distance between them, or 1 if there are no samples to cover anything.
-// This runs for every trial, so it's given the total, and visits only the sampled instructions.
-pub fn error(truth: Truth, event: Event, total_caused: Int, reading: Reading) -> Fraction {
-  proved require total_caused == truth.total(event)
-
-  total_samples = reading.sample_count()
-  if total_samples == 0 { return Fraction { part: 1, whole: 1 } }
-
-  var covered: i128 = 0
-  for address, samples in reading.samples {
-    covered += min(i128(truth.count(event, address)) * total_samples, i128(samples) * total_caused)
-  }
-
-  whole = i128(total_caused) * total_samples
-  Fraction { part: whole - covered, whole }
-}
-
 // Returns those with the largest share of either profile, by address, and then all the others.
 pub fn Comparison.split_top(self, count: Size) -> (List<Suspect>, List<Suspect>) {
   claim is_permutation(result.0 + result.1, @suspects)

@@ -1,10 +1,11 @@
-// Generated programs and settings, for the tests that read a printed report.
+// Programs, settings and profiles that several modules' tests share.
 
 import random
-import ./counter { Method, Sampling }
-import ./events { Event }
+import ./counter { Method, Reading, Sampling }
+import ./events { Event, Step }
 import ./isa { Instruction, Op, Program }
 import ./session { Plan }
+import ./truth { Truth }
 
 // Jumps stay near the code and there are few registers, so many of these loop, and some fault.
 pub fn program_from(seed: Int) -> Program {
@@ -42,6 +43,18 @@ pub fn Scene.plan(self) -> Plan {
     trials: 2,
     limit: @limit,
   }
+}
+
+// Makes a truth and a reading of misses from what each address caused, and its samples.
+pub fn misses_from(rows: [(Int, Int)]) -> (Truth, Reading) {
+  var truth = Truth(rows.size), reading = Reading {}
+  for at, (caused, samples) in rows {
+    miss = Step { address: u16(at), counts: [42, 1, 1, 0, 1, 0, 0], is_locked: false }
+    truth.record(List.filled(caused, miss))
+    if samples > 0 { reading.samples[u16(at)] = samples }
+  }
+
+  (truth, reading)
 }
 
 // Returns the lines of the table with this heading, with a single space between columns.

@@ -1,10 +1,14 @@
-// Decides whether a remedy reduced the error, by a sign test on paired trials and their averages.
+// Judges a remedy. It measures each trial's error, and then decides whether the remedy reduced
+// that, by a sign test on paired trials and by their averages.
 
 part proofs/luck
 
 import big
-import ./comparison { Fraction }
+import ./counter { Method, Reading }
+import ./events { Event }
 import ./percentage { Percentage }
+import ./session { Outcome }
+import ./truth { Truth }
 
 pub table Verdict | wording: Str {
   better          | "better"
@@ -12,14 +16,52 @@ pub table Verdict | wording: Str {
   unclear         | "no clear change"
 }
 
+// An error is kept exact, so that rounding can't decide a trial.
+pub data Fraction { part: i128, whole: i128 } where whole > 0
+
+fn Fraction.to_float(self) -> F64 { F64(@part) / F64(@whole) }
+
+// Returns the share of the exact profile that the sampled one fails to cover, from 0 to 1. That's
+// the total variation distance between them, or 1 if there are no samples to cover anything.
+// This runs for every trial, so it's given the total, and visits only the sampled instructions.
+fn trial_error(truth: Truth, event: Event, total_caused: Int, reading: Reading) -> Fraction {
+  proved require total_caused == truth.total(event)
+
+  total_samples = reading.sample_count()
+  if total_samples == 0 { return Fraction { part: 1, whole: 1 } }
+
+  var covered: i128 = 0
+  for address, samples in reading.samples {
+    covered += min(i128(truth.count(event, address)) * total_samples, i128(samples) * total_caused)
+  }
+
+  whole = i128(total_caused) * total_samples
+  Fraction { part: whole - covered, whole }
+}
+
 // One method's error in each trial, and the figure that MISPLACED prints for them.
 pub type Errors { pub readonly trials: List<Fraction>, pub readonly average: Percentage }
 
-pub fn Errors.new(take trials: List<Fraction>) -> Errors {
+fn Errors.new(take trials: List<Fraction>) -> Errors {
   require trials.size > 0
 
   mean = trials.sum(error => error.to_float()) / F64(trials.size)
   Errors { trials, average: percentage.of_share(mean) }
+}
+
+pub fn trial_errors(outcome: Outcome, method: Method, event: Event) -> Errors {
+  // Each trial counts once, since a lucky one that was repeated would pass the sign test.
+  claim result.trials.size == outcome.trials(method, event).size
+  claim every trial, reading in outcome.trials(method, event) {
+    identical(
+      result.trials[trial],
+      trial_error(outcome.truth, event, outcome.truth.total(event), reading),
+    )
+  }
+
+  total = outcome.truth.total(event)
+  readings = outcome.trials(method, event)
+  Errors(readings.map(reading => trial_error(outcome.truth, event, total, reading)))
 }
 
 // Takes the errors without the remedy, and with it. The sign test ignores how much a trial is won
@@ -35,7 +77,7 @@ pub fn of_errors(before: Errors, after: Errors) -> Verdict {
 }
 
 // What the sign test alone makes of each trial's error without the remedy, and with it.
-pub fn of_trials(before: [Fraction], after: [Fraction]) -> Verdict {
+fn of_trials(before: [Fraction], after: [Fraction]) -> Verdict {
   require before.size == after.size
 
   claim (result is :better) == wins_beyond_luck(before, after)
