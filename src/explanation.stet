@@ -12,17 +12,16 @@ import ./isa { Address, Program }
 import ./ledger { Ledger, Loss, Tallies, Tally }
 import ./percentage
 import ./places { Place }
-import ./session { Focus, Outcome, Plan }
+import ./session { Outcome }
 import ./summary
 import ./truth { Truth }
 
-// The outcome comes from a plan with this focus.
-pub fn render(program: Program, plan: Plan, focus: Focus, outcome: Outcome, top: Size) -> Text {
-  var sections: List<Text> = [
-    "{summary.render(plan, outcome, focus.method)}Here: {addresses(focus.place)}.\n",
-    here(plan, focus, outcome),
-  ]
-  for event in plan.events {
+pub fn render(program: Program, outcome: Outcome, top: Size) -> Text {
+  proved require outcome.plan.kind is :traced_trial(_)
+
+  :traced_trial(place) = outcome.plan.kind else never
+  var sections: List<Text> = ["{summary.render(outcome)}Here: {addresses(place)}.\n", here(outcome)]
+  for event in outcome.plan.events {
     found = outcome.ledger(event)
     name = event.name.upper_ascii()
     for (heading, unit, lines) in [
@@ -41,27 +40,24 @@ fn addresses(place: Place) -> Text {
   if first == last { "address {first}" } else { "addresses {first} to {last}" }
 }
 
-fn here(plan: Plan, focus: Focus, outcome: Outcome) -> Text {
-  var rows = plan.events.map(event => here_row(outcome, focus, event))
+fn here(outcome: Outcome) -> Text {
+  var rows = outcome.plan.events.map(event => here_row(outcome, event))
   rows.insert(0, ["HERE", "exact", "estimated", "counted", "overflows", "samples", "own"])
   unicode.format_table(rows, [:left, :right, :right, :right, :right, :right, :right])
 }
 
-fn here_row(outcome: Outcome, focus: Focus, event: Event) -> Row {
-  claim if outcome.plan.focus == focus {
-    outcome.trials(focus.method, event).first() is some(reading)
-      and shows_place(result, outcome, event, focus.place, reading)
-      and if outcome.had_a_turn(event) {
-        shows_ledger(result, outcome.ledger(event), reading)
-      } else {
-        says_unmeasured(result, 2)
-      }
+fn here_row(outcome: Outcome, event: Event) -> Row {
+  claim outcome.plan.kind is :traced_trial(traced)
+    and shows_place(result, outcome, event, traced, outcome.shown_reading(event))
+  claim if outcome.had_a_turn(event) {
+    shows_ledger(result, outcome.ledger(event), outcome.shown_reading(event))
+  } else {
+    says_unmeasured(result, 2)
   }
 
-  (place, reading, found) =
-    (focus.place, outcome.trials(focus.method, event)[0], outcome.ledger(event))
-  exact = caused_in(outcome, event, place)
-  samples = blamed_in(reading, place)
+  (reading, found) = (outcome.shown_reading(event), outcome.ledger(event))
+  exact = caused_in(outcome, event, found.place)
+  samples = blamed_in(reading, found.place)
   estimated = estimate.portion(reading, outcome.elapsed_cycles, samples)
   var row: Row = [event.name, exact.with_commas(), estimated.shown()]
   if estimated is :unmeasured { return row }

@@ -1,12 +1,11 @@
 import ./assembly
-import ./counter { Interval, Method, Sampling }
+import ./counter { Interval, Sampling }
 import ./report
 import ./scenes { Limit, Scene, program_from, table_in }
+import ./session { Plan }
 
-fn explained(program: Program, plan: Plan, method: Method, place: Place, top: Size) -> Text {
-  focus = Focus { method, place }
-  focused = Plan { ..plan, focus }
-  render(program, focused, focus, session.run(program, focused), top)
+fn explained(program: Program, plan: Plan, place: Place, top: Size) -> Text {
+  render(program, session.run(program, Plan { ..plan, kind: :traced_trial(place) }), top)
 }
 
 fn place_in(program: Program, ends: (u8, u8)) -> Place {
@@ -49,9 +48,9 @@ test "an explanation agrees with run's report, and its tables with its HERE row"
 ) {
   (program, plan) = (program_from(scene.seed), scene.plan())
   place = place_in(program, ends)
-  text = explained(program, plan, scene.method, place, program.size)
+  text = explained(program, plan, place, program.size)
   outcome = session.run(program, plan)
-  run_text = report.render(program, plan, outcome, report.View { method: scene.method, top: 0 })
+  run_text = report.render(program, outcome, 0)
   expect text.lines()[..2] == run_text.lines()[..2]
 
   for at, event in plan.events {
@@ -109,8 +108,7 @@ test "the instructions' explanations agree with each other, and add up to run's 
   var lost = 0
   for at in 0..program.size {
     address = Address(at)
-    text =
-      explained(program, plan, scene.method, Place { first: address, last: address }, program.size)
+    text = explained(program, plan, Place { first: address, last: address }, program.size)
     for line in lines_in(text, "CYCLES CAME FROM") {
       cause = address_of(line) else panic("{line.label}")
       expect line.label == "{cause}: {assembly.disassemble(program[cause])}"
@@ -158,7 +156,7 @@ test "no program, place or setting stops the explanation" (
   top: Size,
 ) {
   program = program_from(seed)
-  plan = Plan { events: copy Event.all, slice_cycles, sampling, limit }
-  text = explained(program, plan, sampling.method, place_in(program, ends), top)
-  expect table_in(text, "HERE").size == 8
+  kind: session.Kind = :traced_trial(place_in(program, ends))
+  plan = Plan { kind, events: copy Event.all, slice_cycles, sampling, limit }
+  expect table_in(render(program, session.run(program, plan), top), "HERE").size == 8
 }

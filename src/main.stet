@@ -70,18 +70,13 @@ fn main() -> u8 {
 
 fn run(file: cli.File, options: RunOptions, output: OutputOptions) -> u8 {
   program = load(file, has_assembly_name(file)).program catch e { return refuse("{e}") }
-  if output.csv { return run_for_csv(program, options) }
-
-  plan = plan_for(options)
-  outcome = session.run(program, plan)
-  view = report.View { method: options.method, top: options.top }
-  print_report(report.render(program, plan, outcome, view), outcome.stop)
-}
-
-fn run_for_csv(program: isa.Program, options: RunOptions) -> u8 {
-  plan = session.Plan { ..plan_for(options), trials: 1 }  // The profiles come from the first.
-  outcome = session.run(program, plan)
-  print_report(spreadsheet.render(program, plan.events, outcome, options.method), outcome.stop)
+  if output.csv {
+    outcome = session.run(program, plan_for(:shown_trial, options))
+    print_report(spreadsheet.render(program, outcome), outcome.stop)
+  } else {
+    outcome = session.run(program, plan_for(:every_trial(options.trials), options))
+    print_report(report.render(program, outcome, options.top), outcome.stop)
+  }
 }
 
 fn explain(file: cli.File, place_text: Str, options: RunOptions) -> u8 {
@@ -90,10 +85,8 @@ fn explain(file: cli.File, place_text: Str, options: RunOptions) -> u8 {
     return refuse("`{system.unquoted_line(place_text)}` {problem.message}")
   }
 
-  focus = session.Focus { method: options.method, place }
-  plan = session.Plan { ..plan_for(options), focus }
-  outcome = session.run(program, plan)
-  print_report(explanation.render(program, plan, focus, outcome, options.top), outcome.stop)
+  outcome = session.run(program, plan_for(:traced_trial(place), options))
+  print_report(explanation.render(program, outcome, options.top), outcome.stop)
 }
 
 // Returns the exit code.
@@ -104,13 +97,13 @@ fn print_report(text: Str, stop: cpu.Stop?) -> u8 {
   io.report(program_faulted, "skid: the program {system.unquoted_line(summary.ending(stop))}")
 }
 
-fn plan_for(options: RunOptions) -> session.Plan {
-  RunOptions { period, skid, jitter, seed, trials, limit, .. } = options
+fn plan_for(kind: session.Kind, options: RunOptions) -> session.Plan {
+  RunOptions { method, period, skid, jitter, seed, limit, .. } = options
   session.Plan {
+    kind,
     events: if options.events.is_empty() { copy Event.all } else { options.events },
     slice_cycles: options.slice,
-    sampling: Sampling { period, skid, jitter, seed },
-    trials,
+    sampling: Sampling { method, period, skid, jitter, seed },
     limit,
   }
 }

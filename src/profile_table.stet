@@ -3,7 +3,7 @@
 import unicode
 import ./cells { Row, listing, quantity, says_unmeasured }
 import ./comparison { Comparison, Suspect }
-import ./counter { Method, Reading }
+import ./counter { Reading }
 import ./estimate
 import ./events { Event }
 import ./isa { Program }
@@ -12,44 +12,32 @@ import ./session { Outcome }
 
 const bar_width = 10
 
-pub fn render(
-  program: Program,
-  outcome: Outcome,
-  event: Event,
-  method: Method,
-  top_count: Size,
-) -> Text {
-  var rows = profile_rows(program, outcome, event, method, top_count)
+pub fn render(program: Program, outcome: Outcome, event: Event, top_count: Size) -> Text {
+  var rows = profile_rows(program, outcome, event, top_count)
   rows.insert(0, [event.name.upper_ascii(), "exact", "", "", "sampled"])
   table_text = unicode.format_table(rows, [:left, :right, :right, :left, :right, :right, :left])
 
-  compared = Comparison(outcome.truth, event, outcome.trials(method, event)[0])
+  compared = Comparison(outcome.truth, event, outcome.shown_reading(event))
   mistake = compared.mistake() else return table_text
   table_text
     + "The samples blame {role(program, mistake.blamed, compared)}.\n"
     + "The real leader is {role(program, mistake.culprit, compared)}.\n"
 }
 
-fn profile_rows(
-  program: Program,
-  outcome: Outcome,
-  event: Event,
-  method: Method,
-  top_count: Size,
-) -> List<Row> {
-  claim outcome.trials(method, event).first() is some(reading)
-    and Comparison(outcome.truth, event, reading).split_top(top_count) is (top, others)
+fn profile_rows(program: Program, outcome: Outcome, event: Event, top_count: Size) -> List<Row> {
+  spec shown = outcome.shown_reading(event)
+  claim Comparison(outcome.truth, event, shown).split_top(top_count) is (top, others)
     and result.size == top.size + Int(others.size > 0)
     and (every at, suspect in top {
-      shows_portion(result[at], outcome, event, reading, [suspect])
+      shows_portion(result[at], outcome, event, shown, [suspect])
         and result[at][0] == listing(program, suspect.address)
     })
-    and (others.size == 0 or shows_portion(result[top.size], outcome, event, reading, others))
+    and (others.size == 0 or shows_portion(result[top.size], outcome, event, shown, others))
   claim if not outcome.had_a_turn(event) {
     every row in result { says_unmeasured(row, 4) }
   }
 
-  reading = outcome.trials(method, event)[0]
+  reading = outcome.shown_reading(event)
   compared = Comparison(outcome.truth, event, reading)
   (top, others) = compared.split_top(top_count)
   proof permutation_all(

@@ -12,8 +12,7 @@ fn named_by(lines: [Text], start: Str) -> Int? {
 fn expect_true_sentences(program: Program, scene: Scene, limit: Size) {
   plan = Plan { ..scene.plan(), events: [:cycles], limit }
   outcome = session.run(program, plan)
-  printed = report.render(program, plan, outcome, report.View { method: scene.method, top: 1 })
-  lines = table_in(printed, "CYCLES")
+  lines = table_in(report.render(program, outcome, 1), "CYCLES")
 
   reading = outcome.trials(scene.method, :cycles)[0]
   rows = List.filled_by(program.size, at => {

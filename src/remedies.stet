@@ -5,7 +5,7 @@ import ./cells { Row, quantity, says_unmeasured }
 import ./counter { Method }
 import ./estimate
 import ./events { Event }
-import ./session { Outcome, Plan }
+import ./session { Outcome }
 import ./verdict { trial_errors }
 
 table Question | heading: Str       | before: Method | after: Method {
@@ -15,14 +15,17 @@ table Question | heading: Str       | before: Method | after: Method {
   random_too   | "both vs. precise" | :precise       | :both
 }
 
-pub fn render(plan: Plan, outcome: Outcome) -> Text {
-  findings = plan.events.map(event => findings_for(outcome, event))
+pub fn render(outcome: Outcome) -> Text {
+  proved require outcome.plan.kind is :every_trial(_)
+
+  :every_trial(trial_count) = outcome.plan.kind else never
+  findings = outcome.plan.events.map(event => findings_for(outcome, event))
   error_rows = [labeled("MISPLACED", Method.all.map(method => "{method.name}"))]
     + findings.map(found => found.errors)
   verdict_rows = [labeled("REMEDIES", Question.all.map(question => "{question.heading}"))]
     + findings.map(found => found.verdicts)
 
-  trials = quantity(plan.trials, "trial")
+  trials = quantity(trial_count, "trial")
   """
     {unicode.format_table(error_rows, [:left, :right, :right, :right, :right]).trim_end()}
     That's the share of events that the samples failed to place, averaged over {trials}.

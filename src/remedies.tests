@@ -1,6 +1,6 @@
 import ./counter { Reading }
-import ./report
 import ./scenes { Scene, program_from, table_in }
+import ./session { Plan }
 
 // Half of the total difference between the two profiles' shares.
 fn misplaced(outcome: Outcome, event: Event, reading: Reading) -> F64 {
@@ -15,10 +15,9 @@ fn misplaced(outcome: Outcome, event: Event, reading: Reading) -> F64 {
 
 test "the misplaced share is the mean of every trial's" (scene: Scene) {
   program = program_from(scene.seed)
-  plan = Plan { ..scene.plan(), events: [:cycles], trials: 5 }
+  plan = Plan { ..scene.plan(), kind: :every_trial(5), events: [:cycles] }
   outcome = session.run(program, plan)
-  printed = report.render(program, plan, outcome, report.View { method: scene.method, top: 1 })
-  line = table_in(printed, "MISPLACED")[1]
+  line = table_in(render(outcome), "MISPLACED")[1]
   readings = Method.all.map(method => copy outcome.trials(method, :cycles))
   if readings.all(trials => trials.all(reading => reading.samples.is_empty())) {
     expect line

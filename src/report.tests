@@ -3,6 +3,7 @@ import ./counter { Interval, Sampling }
 import ./cpu
 import ./events { Event, Step }
 import ./scenes { Limit, Scene, program_from, table_in }
+import ./session { Plan }
 
 // Each event starts its first turn at a tick of its own, so that's all that has to be counted.
 fn events_with_a_turn(steps: [Step], slice: Int) -> Int {
@@ -21,7 +22,7 @@ fn rounded(numerator: Int, denominator: Int) -> Int { (numerator + denominator /
 test "the printed report is true of any program" (scene: Scene) {
   (program, plan) = (program_from(scene.seed), scene.plan())
   outcome = session.run(program, plan)
-  report = render(program, plan, outcome, View { method: scene.method, top: program.size })
+  report = render(program, outcome, program.size)
 
   var processor = cpu.Cpu(), steps = List<Step>()
   _ = processor.run(program, scene.limit, edit steps)
@@ -76,9 +77,9 @@ test "no program or setting stops the report" (
   slice_cycles: Interval,
   sampling: Sampling,
   limit: Limit,
-  view: View,
+  top: Size,
 ) {
   program = program_from(seed)
-  plan = Plan { events: copy Event.all, slice_cycles, sampling, limit }
-  expect table_in(render(program, plan, session.run(program, plan), view), "TOTALS").size == 8
+  plan = Plan { kind: :every_trial(1), events: copy Event.all, slice_cycles, sampling, limit }
+  expect table_in(render(program, session.run(program, plan), top), "TOTALS").size == 8
 }

@@ -37,10 +37,16 @@ pub data Scene {
 pub fn Scene.plan(self) -> Plan {
   var rng = random.new(@seed)
   Plan {
+    kind: :every_trial(2),
     events: rng.sample(Event.all, @events),
     slice_cycles: @slice,
-    sampling: Sampling { period: @period, skid: @skid, jitter: @jitter, seed: @seed },
-    trials: 2,
+    sampling: Sampling {
+      method: @method,
+      period: @period,
+      skid: @skid,
+      jitter: @jitter,
+      seed: @seed,
+    },
     limit: @limit,
   }
 }

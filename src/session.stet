@@ -15,17 +15,23 @@ import ./turns { Schedule }
 
 pub type TrialCount = Int where 1 <= it <= 65_535
 
+// Which trials a run makes. The one that's shown is the first trial of the plan's method.
+pub type Kind =
+  | every_trial(TrialCount)  // This many with each method, for the report.
+  | shown_trial              // Just the one that's shown, for the CSV.
+  | traced_trial(Place)      // The same, with each event's ledger at this place, for `explain`.
+
 pub data Plan {
+  kind: Kind,
   events: EventChoice,  // In the order that they take turns.
   slice_cycles: Interval,
-  sampling: Sampling,  // Each trial tries this with every method.
-  trials: TrialCount = 1,
+  sampling: Sampling,   // Every trial uses this, with its own method and number.
   limit: Size? = none,  // The most instructions to run.
-  focus: Focus? = none,
 }
 
-// Asks for just this method's first trial, with a ledger of each event at this place.
-pub data Focus { method: Method, place: Place }
+pub fn Plan.place(self) -> Place? {
+  if @kind is :traced_trial(place) { place } else { none }
+}
 
 spec fn Plan.schedule(self) -> Schedule {
   Schedule { chosen: @events, slice_cycles: @slice_cycles }
@@ -54,28 +60,30 @@ pub spec fn Plan.gives_ledger(
   event: Event,
   steps: [Step],
 ) -> Bool {
-  focus = @focus else return false
-  setup = Sampling { ..@sampling, method: focus.method }.setup(event)
-  kept.place == focus.place
-    and history.is_ledger_of(kept, reading, setup, @schedule().watched(event, steps))
+  @place() == kept.place
+    and history.is_ledger_of(
+      kept,
+      reading,
+      @sampling.setup(event),
+      @schedule().watched(event, steps),
+    )
 }
 
 spec fn Plan.gives_ledgers(self, ledgers: Ledgers, readings: Readings, steps: [Step]) -> Bool {
   every event, kept in ledgers {
-    @focus is some(focus)
-      and readings.get((focus.method, event)) is some(trials)
+    readings.get((@sampling.method, event)) is some(trials)
       and trials.first() is some(reading)
       and @gives_ledger(kept, reading, event, steps)
   }
 }
 
 pub type Outcome {
+  pub readonly plan: Plan,
   pub readonly stop: cpu.Stop?,      // It's none if the program reached the plan's limit.
   pub readonly elapsed_cycles: Int,  // By the clock, which a profiler is free to read.
   pub readonly truth: Truth,
   readings: Readings,
   ledgers: Ledgers,
-  pub readonly plan: ProofOnly<Plan>,
   pub readonly steps: ProofOnly<List<Step>>,  // All that the program ran.
 }
   claim @truth.is_profile_of(@steps)
@@ -105,11 +113,16 @@ pub fn Outcome.trials(self, method: Method, event: Event) -> [Reading] {
   @readings[(method, event)]
 }
 
-// Only a plan with a focus has ledgers.
+// Returns the reading that the totals, the profiles and an explanation are made from.
+pub fn Outcome.shown_reading(self, event: Event) -> read Reading {
+  claim @trials(@plan.sampling.method, event).first() is some(first) and identical(result, first)
+
+  @trials(@plan.sampling.method, event)[0]
+}
+
+// Only a traced trial has ledgers.
 pub fn Outcome.ledger(self, event: Event) -> read Ledger {
-  claim @plan.focus is some(focus)
-    and @trials(focus.method, event).first() is some(reading)
-    and @plan.gives_ledger(result, reading, event, @steps)
+  claim @plan.gives_ledger(result, @shown_reading(event), event, @steps)
 
   @ledgers[event]
 }
@@ -167,14 +180,14 @@ pub fn run(program: isa.Program, plan: Plan) -> Outcome {
   }
 
   proof machine.steps_are_possible(program, allowed)
-  (readings, ledgers) = results_of(watchers, proof_only(plan), proof_only(processor.model.steps))
+  (readings, ledgers) = results_of(watchers, plan, proof_only(processor.model.steps))
   Outcome {
+    plan,
     stop,
     elapsed_cycles,
     truth: exact,
     readings,
     ledgers,
-    plan: proof_only(plan),
     steps: proof_only(processor.model.steps),
   }
 }
@@ -183,61 +196,74 @@ type Watcher { method: Method, profiler: Profiler }
 
 spec fn Watcher.has_watched(self, plan: Plan, steps: [Step]) -> Bool {
   sampling = Sampling { ..plan.sampling, method: @method, trial: @profiler.task.sampling.trial }
-  @profiler.task == Task { schedule: plan.schedule(), sampling, place: plan.focus?.place }
+  @profiler.task == Task { schedule: plan.schedule(), sampling, place: plan.place() }
     and @profiler.seen == steps
-    and if plan.focus is some(focus) { @method == focus.method and sampling.trial == 0 }
+    and (plan.kind is :every_trial(_) or (@method == plan.sampling.method and sampling.trial == 0))
 }
 
 fn watchers_for(plan: Plan) -> List<Watcher> {
   claim every watcher in result { watcher.has_watched(plan, []) }
-  claim plan.focus is none or result.size == 1
+  claim plan.kind is :every_trial(_) or result.size == 1
 
-  if plan.focus is some(focus) { return [watcher_for(plan, focus.method, 0)] }
-  Method.all.flat_map(method => {
-    List.filled_by(plan.trials, trial => watcher_for(plan, method, u32(trial)))
-  })
+  match plan.kind {
+    :every_trial(trials) => Method.all.flat_map(method => {
+      List.filled_by(trials, trial => watcher_for(plan, method, u32(trial)))
+    })
+    :shown_trial | :traced_trial(_) => [watcher_for(plan, plan.sampling.method, 0)]
+  }
 }
 
 fn watcher_for(plan: Plan, method: Method, trial: u32) -> Watcher {
   sampling = Sampling { ..plan.sampling, method, trial }
-  Watcher {
-    method,
-    profiler: Profiler(plan.events, plan.slice_cycles, sampling, plan.focus?.place),
-  }
+  Watcher { method, profiler: Profiler(plan.events, plan.slice_cycles, sampling, plan.place()) }
 }
 
 fn results_of(
   take watchers: List<Watcher>,
-  plan: ProofOnly<Plan>,
+  plan: Plan,
   steps: ProofOnly<List<Step>>,
 ) -> (Readings, Ledgers) {
   proved require every watcher in watchers { watcher.has_watched(plan, steps) }
-  proved require plan.focus is none or watchers.size == 1
+  proved require plan.kind is :every_trial(_) or watchers.size == 1
 
   claim plan.gives_all(result.0, steps) and plan.gives_ledgers(result.1, result.0, steps)
 
-  var readings = Readings(), ledgers = Ledgers()
-  for done, Watcher { method, profiler } in take watchers {
-    invariant plan.gives_all(readings, steps) and plan.gives_ledgers(ledgers, readings, steps)
-    invariant done > 0 or readings.is_empty()
-    invariant plan.focus is not none or ledgers.is_empty()
+  var readings = Readings()
+  match plan.kind {
+    :every_trial(_) | :shown_trial => {
+      for Watcher { method, profiler } in take watchers {
+        invariant plan.gives_all(readings, steps)
 
-    results = profiler.finish()
-    for event, reading in results.readings {
-      invariant plan.gives_all(readings, steps)
-      invariant done > 0 or every other, found in results.readings {
-        if _rest.has(other) {
-          not readings.has((method, other))
-        } else {
-          readings.get((method, other)) is some(trials) and identical(trials.first(), some(found))
-        }
+        add_trial(edit readings, method, profiler.finish().readings)
       }
 
-      readings.get_or_insert((method, event), []).push(reading)
+      (readings, Ledgers())
     }
+    :traced_trial(_) => {
+      Watcher { method, profiler } = watchers.remove(0)
+      results = profiler.finish()
+      add_trial(edit readings, method, results.readings)
+      (readings, results.ledgers)
+    }
+  }
+}
 
-    ledgers = results.ledgers  // A focus has just one watcher.
+fn add_trial(edit readings: Readings, method: Method, trial: Map<Event, Reading>) {
+  claim if (old readings).is_empty() {
+    every event, reading in trial {
+      readings.get((method, event)) is some(trials) and identical(trials.first(), some(reading))
+    }
   }
 
-  (readings, ledgers)
+  for event, reading in trial {
+    invariant not (old readings).is_empty() or every other, found in trial {
+      if _rest.has(other) {
+        not readings.has((method, other))
+      } else {
+        readings.get((method, other)) is some(trials) and identical(trials.first(), some(found))
+      }
+    }
+
+    readings.get_or_insert((method, event), []).push(reading)
+  }
 }

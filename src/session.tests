@@ -22,7 +22,7 @@ test "the exact profile is the one worked by hand, whatever the settings" (
   slice_cycles: Interval,
   sampling: Sampling,
 ) {
-  plan = Plan { events: Set.of(chosen).keys(), slice_cycles, sampling }
+  plan = Plan { kind: :every_trial(1), events: Set.of(chosen).keys(), slice_cycles, sampling }
   outcome = run(assembly.assemble(source), plan)
 
   expect outcome.stop == :halted and outcome.elapsed_cycles == 14_726
@@ -37,14 +37,20 @@ test "the exact profile is the one worked by hand, whatever the settings" (
 
 test "with every imperfection taken away, the samples are the truth" {
   event = each(Event.all)
-  plan = Plan { events: [event], slice_cycles: 10, sampling: Sampling { period: 1, skid: 3 } }
+  plan = Plan {
+    kind: :every_trial(1),
+    events: [event],
+    slice_cycles: 10,
+    sampling: Sampling { period: 1, skid: 3 },
+  }
+
   outcome = run(assembly.assemble(source), plan)
   samples = outcome.trials(:precise, event)[0].samples
   expect List.filled_by(9, address => samples.get(u16(address)) else 0) == counts(outcome, event)
 }
 
 test "every overflow is a sample or is reported lost" (sampling: Sampling) {
-  plan = Plan { events: copy Event.all, slice_cycles: 500, sampling }
+  plan = Plan { kind: :every_trial(1), events: copy Event.all, slice_cycles: 500, sampling }
   outcome = run(assembly.assemble(source), plan)
   for event in Event.all {
     for (late, precise) in [(Method.plain, Method.precise), (:random, :both)] {
@@ -57,7 +63,14 @@ test "every overflow is a sample or is reported lost" (sampling: Sampling) {
 
 test "a limit stops the run after exactly that many instructions" {
   limit = each(0, 1, 1023, 1024, 1025, 2101, 2102, 2103)
-  plan = Plan { events: [:cycles], slice_cycles: 10, sampling: Sampling { period: 100 }, limit }
+  plan = Plan {
+    kind: :every_trial(1),
+    events: [:cycles],
+    slice_cycles: 10,
+    sampling: Sampling { period: 100 },
+    limit,
+  }
+
   outcome = run(assembly.assemble(source), plan)
   expect outcome.truth.total(:instructions) == min(limit, 2102)
   expect (outcome.stop is none) == (limit < 2102)
@@ -67,7 +80,13 @@ test "a limit stops the run after exactly that many instructions" {
 test "each trial has its own reading, from its own random numbers" {
   program = assembly.assemble(source)
   sampling = Sampling { period: 23, skid: 1, jitter: 2, seed: 5 }
-  plan = Plan { events: [:cycles, :loads, :branches], slice_cycles: 500, sampling, trials: 4 }
+  plan = Plan {
+    kind: :every_trial(4),
+    events: [:cycles, :loads, :branches],
+    slice_cycles: 500,
+    sampling,
+  }
+
   outcome = run(program, plan)
 
   var processor = Cpu(), steps = List<Step>()
@@ -91,10 +110,10 @@ test "each trial has its own reading, from its own random numbers" {
 
 test "a late trial isn't a repeat of an early one" {
   plan = Plan {
+    kind: :every_trial(300),
     events: [:cycles],
     slice_cycles: 500,
     sampling: Sampling { period: 99 },
-    trials: 300,
   }
 
   program = assembly.assemble("nop\n".repeat(1000))
@@ -105,7 +124,7 @@ test "a late trial isn't a repeat of an early one" {
 type Small = Int where 1 <= it <= 60
 type Delay = u32 where it <= 6
 
-test "a focus follows the first trial of a whole run, and changes nothing in it" (
+test "the shown trial is the first of a whole run, and tracing it changes nothing" (
   method: Method,
   period: Small,
   skid: Delay,
@@ -113,16 +132,20 @@ test "a focus follows the first trial of a whole run, and changes nothing in it"
   seed: Int,
 ) {
   program = assembly.assemble(source)
-  sampling = Sampling { period, skid, jitter, seed }
-  plan = Plan { events: copy Event.all, slice_cycles: 500, sampling, trials: 2 }
+  sampling = Sampling { method, period, skid, jitter, seed }
+  plan = Plan { kind: :every_trial(2), events: copy Event.all, slice_cycles: 500, sampling }
   whole = run(program, plan)
-  focused =
-    run(program, Plan { ..plan, focus: Focus { method, place: Place { first: 2, last: 4 } } })
+  shown = run(program, Plan { ..plan, kind: :shown_trial })
+  traced = run(program, Plan { ..plan, kind: :traced_trial(Place { first: 2, last: 4 }) })
 
-  expect whole.ledgers.is_empty() and focused.ledgers.size == Event.all.size
-  expect focused.stop == whole.stop and focused.elapsed_cycles == whole.elapsed_cycles
-  for event in Event.all {
-    expect counts(focused, event) == counts(whole, event)
-    expect focused.trials(method, event) == whole.trials(method, event)[..1]
+  expect whole.ledgers.is_empty() and shown.ledgers.is_empty()
+  expect traced.ledgers.size == Event.all.size
+  for alone in [shown, traced] {
+    expect alone.stop == whole.stop and alone.elapsed_cycles == whole.elapsed_cycles
+    expect alone.readings.size == Event.all.size
+    for event in Event.all {
+      expect counts(alone, event) == counts(whole, event)
+      expect alone.trials(method, event) == whole.trials(method, event)[..1]
+    }
   }
 }

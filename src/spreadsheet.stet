@@ -2,16 +2,15 @@
 
 import ./assembly
 import ./cells { Row }
-import ./counter { Method, Reading }
+import ./counter { Reading }
 import ./estimate { Estimate }
 import ./events { Event }
 import ./isa { Address, Program }
 import ./session { Outcome }
 
-// The profiles are those of this method's first trial, as in the report.
-pub fn render(program: Program, chosen: [Event], outcome: Outcome, method: Method) -> Text {
-  var text = line(header(chosen))
-  for row in rows(program, chosen, outcome, method) { text.add(line(row)) }
+pub fn render(program: Program, outcome: Outcome) -> Text {
+  var text = line(header(outcome.plan.events))
+  for row in rows(program, outcome) { text.add(line(row)) }
   text
 }
 
@@ -37,29 +36,29 @@ spec fn Profile.is_from(self, outcome: Outcome) -> Bool {
     and @sample_count == @reading.samples.values().sum()
 }
 
-fn profile_of(outcome: Outcome, method: Method, event: Event) -> Profile {
+fn profile_of(outcome: Outcome, event: Event) -> Profile {
   claim result.event == event and result.is_from(outcome)
-  claim outcome.trials(method, event).first() is some(first) and identical(result.reading, first)
+  claim identical(result.reading, outcome.shown_reading(event))
 
-  reading = outcome.trials(method, event)[0]
+  reading = outcome.shown_reading(event)
   total = estimate.total(reading, outcome.elapsed_cycles)
   Profile { event, reading, total, sample_count: reading.sample_count() }
 }
 
-fn rows(program: Program, chosen: [Event], outcome: Outcome, method: Method) -> List<Row> {
+fn rows(program: Program, outcome: Outcome) -> List<Row> {
   claim result.size == program.size
   claim every address, row in result {
-    row.size == header(chosen).size and row[0] == signed_decimal(address)
+    row.size == header(outcome.plan.events).size and row[0] == signed_decimal(address)
   }
 
   claim every address, row in result {
-    every at, event in chosen {
-      outcome.trials(method, event).first() is some(reading)
-        and shows_event(row[2 + 3 * at..5 + 3 * at], outcome, event, reading, Address.wrap(address))
+    every at, event in outcome.plan.events {
+      reading = outcome.shown_reading(event)
+      shows_event(row[2 + 3 * at..5 + 3 * at], outcome, event, reading, Address.wrap(address))
     }
   }
 
-  profiles = chosen.map(event => profile_of(outcome, method, event))
+  profiles = outcome.plan.events.map(event => profile_of(outcome, event))
   List.filled_by(program.size, at => instruction_row(program, Address(at), outcome, profiles))
 }
 

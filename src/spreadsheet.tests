@@ -5,8 +5,8 @@ import ./scenes { Limit, Scene, program_from, table_in }
 import ./session { Plan }
 
 // Reads the CSV back with the library's reader. It comes from a single trial, as it does in main.
-fn records_of(program: Program, plan: Plan, method: Method) -> List<Row> {
-  text = render(program, plan.events, session.run(program, Plan { ..plan, trials: 1 }), method)
+fn records_of(program: Program, plan: Plan) -> List<Row> {
+  text = render(program, session.run(program, Plan { ..plan, kind: :shown_trial }))
   expect text.ends_with("\n") and text.count("\n") == 1 + program.size
   expect text.count("\"") == 2 * program.size
   csv.rows(text, ',')
@@ -23,9 +23,8 @@ fn plain_cells(line: Str, label: Str) -> List<Text> {
 test "the CSV agrees with the printed report" (scene: Scene) {
   (program, plan) = (program_from(scene.seed), scene.plan())
   outcome = session.run(program, plan)
-  view = report.View { method: scene.method, top: program.size }
-  printed = report.render(program, plan, outcome, view)
-  records = records_of(program, plan, scene.method)
+  printed = report.render(program, outcome, program.size)
+  records = records_of(program, plan)
 
   for place, event in plan.events {
     column = 2 + 3 * place
@@ -74,8 +73,8 @@ test "any program and setting gives each instruction one row, as wide as the hea
   limit: Limit,
 ) {
   program = program_from(seed)
-  plan = Plan { events: copy Event.all, slice_cycles, sampling, limit }
-  records = records_of(program, plan, sampling.method)
+  plan = Plan { kind: :shown_trial, events: copy Event.all, slice_cycles, sampling, limit }
+  records = records_of(program, plan)
   expect records.size == 1 + program.size and records.all(record => record.size == 23)
   for address, instruction in program {
     expect records[1 + address][..2] == ["{address}", assembly.disassemble(instruction)]

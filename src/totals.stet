@@ -2,27 +2,26 @@
 
 import unicode
 import ./cells { Row, says_unmeasured }
-import ./counter { Method, Reading }
+import ./counter { Reading }
 import ./estimate
 import ./events { Event }
 import ./percentage
-import ./session { Outcome, Plan }
+import ./session { Outcome }
 import ./truth
 
-pub fn render(plan: Plan, outcome: Outcome, method: Method) -> Text {
-  var rows = totals_rows(plan, outcome, method)
+pub fn render(outcome: Outcome) -> Text {
+  var rows = totals_rows(outcome)
   rows.insert(0, ["TOTALS", "exact", "estimated", "error", "on a counter", "samples", "lost"])
   unicode.format_table(rows, [:left, :right, :right, :right, :right, :right, :right])
 }
 
-fn totals_rows(plan: Plan, outcome: Outcome, method: Method) -> List<Row> {
-  claim result.size == plan.events.size
-  claim every at, event in plan.events {
-    outcome.trials(method, event).first() is some(reading)
-      and shows_total(result[at], outcome, event, reading)
+fn totals_rows(outcome: Outcome) -> List<Row> {
+  claim result.size == outcome.plan.events.size
+  claim every at, event in outcome.plan.events {
+    shows_total(result[at], outcome, event, outcome.shown_reading(event))
   }
 
-  plan.events.map(event => totals_row(outcome, event, outcome.trials(method, event)[0]))
+  outcome.plan.events.map(event => totals_row(outcome, event, outcome.shown_reading(event)))
 }
 
 spec fn shows_total(row: [Text], outcome: Outcome, event: Event, reading: Reading) -> Bool {
