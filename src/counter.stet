@@ -207,7 +207,7 @@ fn Counter.overflow(edit self, batch: Batch, cause: Size, nth: ProofOnly<Int>) {
   @deliver_before(batch, cause)
   spec overflow = @past.overflows.size
   spec at = @cursor.position(@past, cause)
-  spec source = batch.steps[cause].address
+  source = batch.steps[cause].address
   @past = proof_only(
     History {
       ..@past,
@@ -215,15 +215,14 @@ fn Counter.overflow(edit self, batch: Batch, cause: Size, nth: ProofOnly<Int>) {
       causes: @past.causes + [Cause { position: at, address: source }],
     }
   )
-  if edit @ledger is some(ledger) { ledger.overflow(batch.steps[cause].address) }
+  if edit @ledger is some(ledger) { ledger.overflow(source) }
   if @sampling.method.is_precise {
-    address = batch.steps[cause].address
-    if edit @ledger is some(ledger) { ledger.land(address) }
+    if edit @ledger is some(ledger) { ledger.land(source) }
     take_sample(
       edit @reading,
       edit @past,
-      address,
-      proof_only(Sample { overflow, cause: at, landing: at, address, source }),
+      source,
+      proof_only(Sample { overflow, cause: at, landing: at, address: source, source }),
       proof_only(@sampling.setup(@event)),
     )
   } else if @interrupt_due is none {
