@@ -57,33 +57,48 @@ pub fn total(reading: Reading, elapsed_cycles: Int) -> Estimate {
   :about(fraction_of(elapsed_cycles, reading.counted, reading.cycles_on))
 }
 
-// Estimates the events caused by the instructions that got this many of the reading's samples.
-pub fn portion(reading: Reading, elapsed_cycles: Int, samples: Int) -> Estimate {
-  require 0 <= reading.counted <= reading.cycles_on <= elapsed_cycles
+// The sampled side of a profile. Counting a reading's samples takes a pass over them, so that's
+// done once, here, and not for each instruction.
+pub type Sampled {
+  pub readonly reading: read Reading,
+  pub readonly elapsed_cycles: Int,
+  pub readonly total: Estimate,
+  pub readonly sample_count: Int,
+}
+  claim 0 <= @reading.counted <= @reading.cycles_on <= @elapsed_cycles
+  claim @total == total(@reading, @elapsed_cycles)
+  claim @sample_count == @reading.samples.values().sum()
 
-  spec all_samples = reading.samples.values().sum()
-  claim result.shown() == portion_text(reading, elapsed_cycles, samples)
-  claim (result is :unmeasured) == (reading.cycles_on == 0)
-  claim (result is :no_samples) == (reading.cycles_on > 0 and all_samples == 0)
+pub fn Sampled.new(reading: Reading, elapsed_cycles: Int) -> Sampled {
+  claim identical(result.reading, reading) and result.elapsed_cycles == elapsed_cycles
+
+  Sampled {
+    reading,
+    elapsed_cycles,
+    total: total(reading, elapsed_cycles),
+    sample_count: reading.sample_count(),
+  }
+}
+
+// Estimates the events caused by the instructions that got this many of the reading's samples.
+pub fn Sampled.portion(self, samples: Int) -> Estimate {
+  spec all_samples = @reading.samples.values().sum()
+  claim result.shown() == portion_text(@reading, @elapsed_cycles, samples)
+  claim (result is :unmeasured) == (@reading.cycles_on == 0)
+  claim (result is :no_samples) == (@reading.cycles_on > 0 and all_samples == 0)
   claim if result is :about(count) {
-    total(reading, elapsed_cycles) is :about(whole)
+    @total is :about(whole)
       and -all_samples <= 2 * (count * all_samples - whole * samples) <= all_samples
   }
 
   // No instruction is blamed without a sample, or for more than there was in all.
-  claim if result is :about(count) and total(reading, elapsed_cycles) is :about(whole) {
+  claim if result is :about(count) and @total is :about(whole) {
     0 <= count <= whole and (samples > 0 or count == 0)
   }
 
-  total(reading, elapsed_cycles).share(samples, reading.sample_count())
-}
-
-// The part of a total that goes with this many of its samples. Counting a reading's samples takes
-// as long as a pass over its profile, so a caller that wants every instruction's does that once.
-pub fn Estimate.share(self, samples: Int, sample_count: Int) -> Estimate {
-  :about(whole) = self else return self
-  if sample_count == 0 { return :no_samples }
-  :about(fraction_of(whole, samples, sample_count))
+  :about(whole) = @total else return @total
+  if @sample_count == 0 { return :no_samples }
+  :about(fraction_of(whole, samples, @sample_count))
 }
 
 fn fraction_of(whole: Int, numerator: Int, denominator: Int) -> Int {

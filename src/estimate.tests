@@ -14,18 +14,20 @@ test "the scaled total is shared out by samples" {
     samples: Map.of_pairs([(u16(3), 1), (u16(9), 3)]),
   }
 
-  expect [0, 1, 3].map(samples => portion(reading, 10_000, samples).shown())
+  expect [0, 1, 3].map(samples => Sampled(reading, 10_000).portion(samples).shown())
     == ["0", "2,000", "6,000"]
 }
 
 test "what isn't known isn't shown as zero" {
-  expect portion(Reading {}, 100, 0).shown() == "unmeasured"
-  expect portion(Reading { cycles_on: 50, counted: 40 }, 100, 0).shown() == "no samples"
+  expect Sampled(Reading {}, 100).portion(0).shown() == "unmeasured"
+  expect Sampled(Reading { cycles_on: 50, counted: 40 }, 100).portion(0).shown() == "no samples"
 }
 
-test Estimate.share {
-  :about(10), 1, 4  => :about(3)
-  :about(10), 0, 4  => :about(0)
-  :about(10), 0, 0  => :no_samples
-  :unmeasured, 0, 0 => :unmeasured
+test "a portion is rounded to the nearest event, and a half goes up" {
+  ten = Reading { cycles_on: 10, counted: 10 }
+  four_samples = Reading { ..ten, samples: Map.of_pairs([(u16(3), 1), (u16(9), 3)]) }
+  expect Sampled(four_samples, 10).portion(1) == :about(3)
+  expect Sampled(four_samples, 10).portion(0) == :about(0)
+  expect Sampled(ten, 10).portion(0) == :no_samples
+  expect Sampled(Reading {}, 10).portion(0) == :unmeasured
 }

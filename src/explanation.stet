@@ -5,7 +5,7 @@ part proofs/explanation
 import unicode
 import ./cells { Row, listing, quantity, says_unmeasured }
 import ./counter { Reading }
-import ./estimate
+import ./estimate { Sampled }
 import ./events { Event, Step }
 import ./history { History }
 import ./isa { Address, Program }
@@ -58,7 +58,7 @@ fn here_row(outcome: Outcome, event: Event) -> Row {
   (reading, found) = (outcome.shown_reading(event), outcome.ledger(event))
   exact = caused_in(outcome, event, found.place)
   samples = blamed_in(reading, found.place)
-  estimated = estimate.portion(reading, outcome.elapsed_cycles, samples)
+  estimated = Sampled(reading, outcome.elapsed_cycles).portion(samples)
   var row: Row = [event.name, exact.with_commas(), estimated.shown()]
   if estimated is :unmeasured { return row }
 

@@ -1,7 +1,50 @@
 import ./assembly
+import ./estimate { Sampled }
+import ./isa { Address }
 import ./report
-import ./scenes { Scene, Small, program_from, table_in }
+import ./scenes { Scene, Small, misses_from, program_from, table_in }
 import ./session { Plan }
+import ./truth { Truth }
+
+fn profile_of(truth: Truth, reading: Reading) -> Profile {
+  sampled = Sampled(reading, reading.cycles_on)
+  Profile { event: :misses, truth, total_caused: truth.total(:misses), sampled }
+}
+
+fn top_of(rows: [(Int, Int)], count: Size) -> (List<Suspect>, List<Suspect>) {
+  (truth, reading) = misses_from(rows)
+  profile = profile_of(truth, reading)
+  split_top(profile, profile.suspects(), count)
+}
+
+test "the top has the leaders of both profiles, and the others have the rest" {
+  (top, others) = top_of([(5, 1), (0, 0), (0, 8), (90, 0), (5, 1)], 2)
+  expect top.map(suspect => suspect.address) == [2, 3]
+  expect others.map(suspect => suspect.address) == [0, 4]
+}
+
+test "with no samples, the top goes by the truth" {
+  (top, _) = top_of([(5, 0), (9, 0)], 1)
+  expect top == [Suspect { address: 1, caused: 9, samples: 0 }]
+}
+
+fn blamed_and_culprit(rows: [(Int, Int)]) -> (Address, Address)? {
+  (truth, reading) = misses_from(rows)
+  profile = profile_of(truth, reading)
+  mistake = try find_mistake(profile, profile.suspects())
+  (mistake.blamed.address, mistake.culprit.address)
+}
+
+test "only a clear mistake is called one" {
+  expect blamed_and_culprit([(9, 1), (1, 5)]) == (1, 0)
+  expect blamed_and_culprit([(9, 5), (1, 1)]) is none
+  expect blamed_and_culprit([(1, 5), (9, 5), (1, 5)]) is none
+  expect blamed_and_culprit([(4, 0), (4, 5), (4, 0)]) is none
+  expect blamed_and_culprit([(1002, 0), (1000, 5)]) is none
+  expect blamed_and_culprit([(1003, 0), (1000, 5)]) == (1, 0)
+  expect blamed_and_culprit([(1, 0), (9, 0)]) is none
+  expect blamed_and_culprit([]) is none
+}
 
 // Returns the address of the instruction that the line which starts this way names.
 fn named_by(lines: [Text], start: Str) -> Int? {

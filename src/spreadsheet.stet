@@ -3,9 +3,10 @@
 import ./assembly
 import ./cells { Row }
 import ./counter { Reading }
-import ./estimate { Estimate }
+import ./estimate
 import ./events { Event }
 import ./isa { Address, Program }
+import ./profiles { Profile, Suspect }
 import ./session { Outcome }
 
 pub fn render(program: Program, outcome: Outcome) -> Text {
@@ -27,24 +28,6 @@ fn header(chosen: [Event]) -> Row {
   row
 }
 
-// What all of an event's rows have in common.
-type Profile { event: Event, reading: read Reading, total: Estimate, sample_count: Int }
-
-spec fn Profile.is_from(self, outcome: Outcome) -> Bool {
-  outcome.fits(@reading, @event)
-    and @total == estimate.total(@reading, outcome.elapsed_cycles)
-    and @sample_count == @reading.samples.values().sum()
-}
-
-fn profile_of(outcome: Outcome, event: Event) -> Profile {
-  claim result.event == event and result.is_from(outcome)
-  claim identical(result.reading, outcome.shown_reading(event))
-
-  reading = outcome.shown_reading(event)
-  total = estimate.total(reading, outcome.elapsed_cycles)
-  Profile { event, reading, total, sample_count: reading.sample_count() }
-}
-
 fn rows(program: Program, outcome: Outcome) -> List<Row> {
   claim result.size == program.size
   claim every address, row in result {
@@ -58,7 +41,7 @@ fn rows(program: Program, outcome: Outcome) -> List<Row> {
     }
   }
 
-  profiles = outcome.plan.events.map(event => profile_of(outcome, event))
+  profiles = outcome.plan.events.map(event => Profile(outcome, event))
   List.filled_by(program.size, at => instruction_row(program, Address(at), outcome, profiles))
 }
 
@@ -72,7 +55,13 @@ fn instruction_row(
 
   claim result.size == 2 + 3 * profiles.size and result[0] == signed_decimal(address)
   claim every at, profile in profiles {
-    shows_event(result[2 + 3 * at..5 + 3 * at], outcome, profile.event, profile.reading, address)
+    shows_event(
+      result[2 + 3 * at..5 + 3 * at],
+      outcome,
+      profile.event,
+      profile.sampled.reading,
+      address,
+    )
   }
 
   // Assembly has no quotes of its own to escape.
@@ -109,15 +98,14 @@ spec fn shows_event(
 fn event_cells(outcome: Outcome, profile: Profile, address: Address) -> List<Text> {
   proved require profile.is_from(outcome)
 
-  claim shows_event(result, outcome, profile.event, profile.reading, address)
+  claim shows_event(result, outcome, profile.event, profile.sampled.reading, address)
 
-  exact = outcome.truth.count(profile.event, address)
-  samples = profile.reading.samples.get(address) else 0
-  match profile.total.share(samples, profile.sample_count) {
-    :about(count) => ["{exact}", "{samples}", "{count}"]
-    :no_samples => ["{exact}", "0", ""]
+  Suspect { caused, samples, .. } = profile.at(address)
+  match profile.sampled.portion(samples) {
+    :about(count) => ["{caused}", "{samples}", "{count}"]
+    :no_samples => ["{caused}", "0", ""]
 
     // A 0 or a blank would be charted as an event that was watched and didn't happen.
-    :unmeasured => ["{exact}", "unmeasured", "unmeasured"]
+    :unmeasured => ["{caused}", "unmeasured", "unmeasured"]
   }
 }

@@ -6,8 +6,8 @@ import ./counter { Reading }
 import ./estimate
 import ./events { Event }
 import ./percentage
+import ./profiles { Profile }
 import ./session { Outcome }
-import ./truth
 
 pub fn render(outcome: Outcome) -> Text {
   var rows = totals_rows(outcome)
@@ -21,7 +21,7 @@ fn totals_rows(outcome: Outcome) -> List<Row> {
     shows_total(result[at], outcome, event, outcome.shown_reading(event))
   }
 
-  outcome.plan.events.map(event => totals_row(outcome, event, outcome.shown_reading(event)))
+  outcome.plan.events.map(event => totals_row(outcome, event))
 }
 
 spec fn shows_total(row: [Text], outcome: Outcome, event: Event, reading: Reading) -> Bool {
@@ -38,19 +38,17 @@ spec fn shows_total(row: [Text], outcome: Outcome, event: Event, reading: Readin
     }
 }
 
-fn totals_row(outcome: Outcome, event: Event, reading: Reading) -> Row {
-  claim if outcome.fits(reading, event) { shows_total(result, outcome, event, reading) }
+fn totals_row(outcome: Outcome, event: Event) -> Row {
+  claim shows_total(result, outcome, event, outcome.shown_reading(event))
 
-  exact = outcome.truth.total(event)
-  proof truth.total_is_exact(outcome.truth, outcome.steps, event)
-  estimated = estimate.total(reading, outcome.elapsed_cycles)
-  var row: Row = [event.name, exact.with_commas(), estimated.shown()]
-  if estimated is :about(count) {
+  Profile { total_caused, sampled, .. } = Profile(outcome, event)
+  var row: Row = [event.name, total_caused.with_commas(), sampled.total.shown()]
+  if sampled.total is :about(count) {
     row.append([
-      relative_error(count, exact),
-      percentage.of(reading.cycles_on, outcome.elapsed_cycles).shown(),
-      reading.sample_count().with_commas(),
-      reading.lost.with_commas(),
+      relative_error(count, total_caused),
+      percentage.of(sampled.reading.cycles_on, sampled.elapsed_cycles).shown(),
+      sampled.sample_count.with_commas(),
+      sampled.reading.lost.with_commas(),
     ])
   }
 
