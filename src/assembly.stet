@@ -29,9 +29,7 @@ pub type Labels = Map<Text, Int>
 
 pub data Labeled { program: isa.Program, labels: Labels }
 
-pub fn assemble(source: Str) -> isa.Program { assemble_labeled(source).program }
-
-pub fn assemble_labeled(source: Str) -> Labeled {
+pub fn assemble(source: Str) -> Labeled {
   // `lines` doesn't end a line at a carriage return by itself.
   with_line_feeds = source.replace("\r\n", "\n").replace("\r", "\n")
   var labels = Labels(), statements = List<Statement>()

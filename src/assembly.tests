@@ -10,7 +10,7 @@ test "labels, comments and each form of operand" {
       jump next_1
     end: halt
     """
-  expect assemble(source) == [
+  expect assemble(source).program == [
     Instruction { op: :set, a: 1, constant: 16 },
     Instruction { op: :load, a: 2, b: 1, constant: 8 },
     Instruction { op: :add, a: 15, b: 2 },
@@ -29,7 +29,7 @@ test "a disassembly reads back with every field that's used" (instruction: Instr
     :register_operand => instruction
   }
 
-  expect assemble(disassemble(instruction)) == [used]
+  expect assemble(disassemble(instruction)).program == [used]
 }
 
 fn problem_with(line: Str) -> Problem? {
@@ -100,6 +100,6 @@ test "any mix of line endings gives the same program, labels and line numbers" (
   if mistakes.first() is some(first) {
     expect assemble(source) fails SyntaxError { line_number: found, .. } and found == first
   } else {
-    expect assemble_labeled(source) == Labeled { program, labels }
+    expect assemble(source) == Labeled { program, labels }
   }
 }

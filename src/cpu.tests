@@ -4,7 +4,7 @@ type Finished { cpu: Cpu, steps: List<Step>, stop: Stop? }
 
 // Runs a program whose lines are separated by slashes.
 fn finish(source: Str) -> Finished {
-  program = assembly.assemble(source.replace("/", "\n")) catch e { panic("{e}") }
+  program = assembly.assemble(source.replace("/", "\n")).program catch e { panic("{e}") }
   var cpu = Cpu(), steps = List<Step>()
   stop = cpu.run(program, 1000, edit steps)
   Finished { cpu, steps, stop }

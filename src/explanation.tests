@@ -136,7 +136,7 @@ fn lines_for(top: Size) -> List<Text> {
       ((address, samples, held)) => (Address(address), Tally { samples, held })
     )
   )
-  lines = sample_lines(assembly.assemble("nop\n".repeat(10)), tallies, top)
+  lines = sample_lines(assembly.assemble("nop\n".repeat(10)).program, tallies, top)
   lines.map(line => "{line.label} {line.count} {line.held else -1}")
 }
 

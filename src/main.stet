@@ -135,7 +135,7 @@ fn has_assembly_name(file: cli.File) -> Bool { file.text().ends_with(".asm") }
 fn load(file: cli.File, is_assembly: Bool) -> Labeled {
   {
     if is_assembly {
-      assembly.assemble_labeled(io.read_text(file.path()))
+      assembly.assemble(io.read_text(file.path()))
     } else {
       Labeled { program: isa.decode(read_program_bytes(file.path())), labels: Map() }
     }

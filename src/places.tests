@@ -11,7 +11,7 @@ const source = """
   """
 
 fn covered(text: Str) -> (Address, Address) {
-  labeled = assembly.assemble_labeled(source)
+  labeled = assembly.assemble(source)
   place = parse(text, labeled.program, labeled.labels)
   (place.first, place.last)
 }
@@ -42,7 +42,7 @@ test "anything else is refused" {
 }
 
 test "the last label runs to the program's end" {
-  labeled = assembly.assemble_labeled("nop\ntail: nop\nhalt")
+  labeled = assembly.assemble("nop\ntail: nop\nhalt")
   expect parse("tail", labeled.program, labeled.labels) == Place { first: 1, last: 2 }
 }
 

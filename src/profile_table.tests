@@ -84,6 +84,6 @@ test "the sentences on who's blamed agree with the profile above them" (scene: S
 
 test "the sentences on who's blamed need a lead that shows" (scene: Scene, thousands: Small) {
   // One load's miss is a lead of 40 cycles, which shows in the shorter runs and not in the longer.
-  program = assembly.assemble("again: load r1, 0\nload r2, 1\nload r3, 2\njump again")
+  program = assembly.assemble("again: load r1, 0\nload r2, 1\nload r3, 2\njump again").program
   expect_true_sentences(program, scene, 1000 * thousands)
 }

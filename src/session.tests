@@ -23,7 +23,7 @@ test "the exact profile is the one worked by hand, whatever the settings" (
   sampling: Sampling,
 ) {
   plan = Plan { kind: :every_trial(1), events: Set.of(chosen).keys(), slice_cycles, sampling }
-  outcome = run(assembly.assemble(source), plan)
+  outcome = run(assembly.assemble(source).program, plan)
 
   expect outcome.stop == :halted and outcome.elapsed_cycles == 14_726
   expect counts(outcome, :cycles) == [1, 300, 12_600, 600, 300, 300, 300, 324, 1]
@@ -44,14 +44,14 @@ test "with every imperfection taken away, the samples are the truth" {
     sampling: Sampling { period: 1, skid: 3 },
   }
 
-  outcome = run(assembly.assemble(source), plan)
+  outcome = run(assembly.assemble(source).program, plan)
   samples = outcome.trials(:precise, event)[0].samples
   expect List.filled_by(9, address => samples.get(u16(address)) else 0) == counts(outcome, event)
 }
 
 test "every overflow is a sample or is reported lost" (sampling: Sampling) {
   plan = Plan { kind: :every_trial(1), events: copy Event.all, slice_cycles: 500, sampling }
-  outcome = run(assembly.assemble(source), plan)
+  outcome = run(assembly.assemble(source).program, plan)
   for event in Event.all {
     for (late, precise) in [(Method.plain, Method.precise), (:random, :both)] {
       reading = outcome.trials(late, event)[0]
@@ -71,14 +71,14 @@ test "a limit stops the run after exactly that many instructions" {
     limit,
   }
 
-  outcome = run(assembly.assemble(source), plan)
+  outcome = run(assembly.assemble(source).program, plan)
   expect outcome.truth.total(:instructions) == min(limit, 2102)
   expect (outcome.stop is none) == (limit < 2102)
 }
 
 // The sign test takes each trial to be a separate toss, and pairs trials by their position.
 test "each trial has its own reading, from its own random numbers" {
-  program = assembly.assemble(source)
+  program = assembly.assemble(source).program
   sampling = Sampling { period: 23, skid: 1, jitter: 2, seed: 5 }
   plan = Plan {
     kind: :every_trial(4),
@@ -116,7 +116,7 @@ test "a late trial isn't a repeat of an early one" {
     sampling: Sampling { period: 99 },
   }
 
-  program = assembly.assemble("nop\n".repeat(1000))
+  program = assembly.assemble("nop\n".repeat(1000)).program
   blamed = run(program, plan).trials(:both, :cycles).map(reading => reading.samples.keys())
   expect blamed.size == 300 and Set.of(blamed).size == 300
 }
@@ -131,7 +131,7 @@ test "the shown trial is the first of a whole run, and tracing it changes nothin
   jitter: Delay,
   seed: Int,
 ) {
-  program = assembly.assemble(source)
+  program = assembly.assemble(source).program
   sampling = Sampling { method, period, skid, jitter, seed }
   plan = Plan { kind: :every_trial(2), events: copy Event.all, slice_cycles: 500, sampling }
   whole = run(program, plan)
