@@ -49,6 +49,7 @@ OutputOptions is cli.Cli
 AssembleOptions is cli.Cli { out as "-o --out" }
 
 // No command writes to a file that's named as assembly, or over a program that it has loaded.
+// This has its own test of the name, so that a slip in has_assembly_name can't change both.
 claim before io.save(out, _, _) {
   not out.display().ends_with(".asm")
     and every load(source, _) returned _ { io.is_same_file(source.path(), out) returned false }
@@ -64,7 +65,7 @@ fn main() -> u8 {
   match command {
     :run(file, options, output) => run(file, options, output)
     :explain(file, place, options) => explain(file, place, options)
-    :assemble(source, options) => assemble(source, options.out.path())
+    :assemble(source, options) => assemble(source, options.out)
   }
 }
 
@@ -108,15 +109,18 @@ fn plan_for(kind: session.Kind, options: RunOptions) -> session.Plan {
   }
 }
 
-fn assemble(source: cli.File, out: Path) -> u8 {
-  if out.display().ends_with(".asm") {
+fn assemble(source: cli.File, out: cli.File) -> u8 {
+  if has_assembly_name(out) {
     return refuse("--out ends in .asm, which is for assembly and not for bytes")
   }
 
   {
     program = load(source, is_assembly: true).program
-    if io.is_same_file(source.path(), out) { return refuse("--out would overwrite the source") }
-    io.save(out, isa.encode(program))
+    if io.is_same_file(source.path(), out.path()) {
+      return refuse("--out would overwrite the source")
+    }
+
+    io.save(out.path(), isa.encode(program))
   } catch e {
     return refuse("{e}")
   }
@@ -130,7 +134,7 @@ LoadError is Shown {
   fn text(self) -> LogLine { @message }
 }
 
-fn has_assembly_name(file: cli.File) -> Bool { file.text().ends_with(".asm") }
+fn has_assembly_name(file: cli.File) -> Bool { file.path().display().ends_with(".asm") }
 
 fn load(file: cli.File, is_assembly: Bool) -> Labeled {
   {
