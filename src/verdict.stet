@@ -157,11 +157,14 @@ spec fn falls_by_a_point(from: Fraction, to: Fraction) -> Bool {
 
 // The test is two-sided, at the 5% level.
 fn of_score(wins: u16, losses: u16) -> Verdict {
+  claim (result is :better) == is_beyond_luck(wins, losses)
+  claim (result is :worse) == is_beyond_luck(losses, wins)
+
+  // These guard the "six at least" in the report's last line. They don't use is_beyond_luck, so a
+  // slip in that, or a change of level, can't make the line false and still be proved.
   claim if result is :better { wins >= losses + 6 }
   claim if result is :worse { losses >= wins + 6 }
   claim if wins >= 6 and losses == 0 { result is :better }
-  claim (result is :better) == is_beyond_luck(wins, losses)
-  claim (result is :worse) == is_beyond_luck(losses, wins)
 
   tosses = Int(wins) + losses
   most_by_luck = luck.most_wins[tosses]
