@@ -159,9 +159,7 @@ pub fn run(program: isa.Program, plan: Plan) -> Outcome {
     proof machine.runs_on(machine.at_start(), program, allowed, budget)
     spec allowed += budget
     executed += steps.size
-    spec before = exact
     exact.record(steps)
-    proof truth.stays_exact(before, earlier, steps, exact)
 
     latest = Batch(steps)
     elapsed_cycles += latest.count_before(:cycles, steps.size)

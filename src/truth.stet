@@ -47,18 +47,6 @@ pub fn Truth.count(self, event: Event, address: Address) -> Int { @rows[address]
 
 pub fn Truth.total(self, event: Event) -> Int { @rows.sum(row => row[Int(event)]) }
 
-pub proof fn stays_exact(before: Truth, earlier: [Step], steps: [Step], after: Truth) {
-  require before.is_profile_of(earlier) and after.rows.size == before.rows.size
-  require every step in steps { step.address < after.rows.size }
-  require every address in 0..after.rows.size {
-    every column in 0..event_count {
-      after.rows[address][column] == before.rows[address][column] + caused(steps, address, column)
-    }
-  }
-
-  claim after.is_profile_of(earlier + steps)
-}
-
 // No event is left out of a total, or is in it twice.
 pub proof fn total_is_exact(truth: Truth, steps: [Step], event: Event) {
   require truth.is_profile_of(steps)

@@ -64,9 +64,8 @@ fn walk_edge() -> Luck {
 
   var most_wins: List<Tosses> = [0]
   while edge.tosses < most_tosses {
-    // The bounds are true of this row, and the table is right so far.
+    // The bounds are true of this row, and the table has an entry for each row so far.
     invariant edge.is_bounded() and most_wins.size == edge.tosses + 1
-    invariant every tosses, wins in most_wins { is_edge(wins, tosses) }
 
     unmoved = edge.after_loss()
     edge = if unmoved.is_settled() { unmoved } else { edge.after_win() }

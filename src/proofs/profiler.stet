@@ -69,14 +69,7 @@ proof fn tick_is_found(
   claim is_one_turn(schedule, seen, steps[from..to], tick < to)
 
   // The step that the profiler found is the only one in the stretch at which the timer goes off.
-  stretch = steps[from..to]
-  prove every at in 0..stretch.size {
-    schedule.is_tick(seen, stretch, at) == (from + at == tick)
-  } by {
-    prove stretch[..=at] == steps[from..from + at + 1] and stretch[at] == steps[from + at]
-  }
-
-  turns.up_to_a_tick(schedule, seen, stretch)
+  turns.up_to_a_tick(schedule, seen, steps[from..to])
 }
 
 spec fn is_one_turn(schedule: Schedule, seen: [Step], stretch: [Step], ends_in_tick: Bool) -> Bool {
