@@ -1,7 +1,8 @@
 import ./assembly
 import ./counter { Interval, Sampling }
+import ./printed { table_in }
 import ./report
-import ./scenes { Limit, Scene, program_from, table_in }
+import ./scenes { Limit, Scene, program_from }
 import ./session { Plan }
 
 fn explained(program: Program, plan: Plan, place: Place, top: Size) -> Text {

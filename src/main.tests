@@ -1,6 +1,7 @@
 // These run the real main on a simulated machine. Each run has a --limit, since a thorough test
 // also damages the programs, and a damaged one may loop forever.
 import server/scenarios { CommandResult, read_file, read_file_bytes, run_command, write_file }
+import ./printed { squeezed_lines }
 
 const examples = embed "../examples/"
 
@@ -12,7 +13,7 @@ fn with_examples(scene: fn()) {
 fn report_of(arguments: Str) -> List<Text> {
   result = run_command("run --limit 20000 {arguments}")
   expect result.exit_code == 0 and result.stderr == ""
-  result.stdout.lines().map(line => line.words().list().join(" "))
+  squeezed_lines(result.stdout)
 }
 
 test "an event with no turn is unmeasured, and one that had a turn can be zero" with scenarios {
@@ -192,7 +193,7 @@ test "bad input is refused" with scenarios {
 fn explanation_of(arguments: Str) -> List<Text> {
   result = run_command("explain --limit 20000 {arguments}")
   expect result.exit_code == 0 and result.stderr == ""
-  result.stdout.lines().map(line => line.words().list().join(" "))
+  squeezed_lines(result.stdout)
 }
 
 test "explain opens as run does, and sums up the place" with scenarios {

@@ -1,8 +1,9 @@
 import ./assembly
 import ./estimate { Sampled }
 import ./isa { Address }
+import ./printed { table_in }
 import ./report
-import ./scenes { Scene, Small, misses_from, program_from, table_in }
+import ./scenes { Scene, Small, misses_from, program_from }
 import ./session { Plan }
 import ./truth { Truth }
 

@@ -3,6 +3,7 @@ import ./counter { Method }
 import ./events { Step }
 import ./isa { Address }
 import ./ledger { Loss, Tally }
+import ./scenes { EventCount, events_from }
 
 fn results_of(steps: [Step], take profiler: Profiler, batch_size: BatchSize) -> Results {
   var watcher = profiler
@@ -138,22 +139,25 @@ fn model(steps: [Step], chosen: [Event], slice: Int, sampling: Sampling) -> List
 }
 
 type BatchSize = Int where 1 <= it <= 40
-type Small = Int where 1 <= it <= 30
-type Delay = u32 where it <= 12
-type EventCount = Int where 1 <= it <= 7
 
-type Scene {
+// There are under 150 steps here, so periods and slices are shorter than a Scene's. Delays are
+// longer, so that an interrupt can cross several small batches, or a whole locked section.
+type ShortInterval = Int where 1 <= it <= 30
+type LongDelay = u32 where it <= 12
+
+// One profiler's settings, and made-up steps for it to watch, with no program behind them.
+type Workload {
   seed: Int,
   events: EventCount,
-  slice: Small,
+  slice: ShortInterval,
   method: Method,
-  period: Small,
-  skid: Delay,
-  jitter: Delay,
+  period: ShortInterval,
+  skid: LongDelay,
+  jitter: LongDelay,
   trial: u32,
 }
 
-fn Scene.sampling(self) -> Sampling {
+fn Workload.sampling(self) -> Sampling {
   Sampling {
     method: @method,
     period: @period,
@@ -164,12 +168,9 @@ fn Scene.sampling(self) -> Sampling {
   }
 }
 
-fn Scene.chosen(self) -> List<Event> {
-  var rng = random.new(@seed)
-  rng.sample(Event.all, @events)
-}
+fn Workload.chosen(self) -> List<Event> { events_from(@seed, @events) }
 
-fn Scene.steps(self) -> List<Step> {
+fn Workload.steps(self) -> List<Step> {
   var rng = random.new(@seed), is_locked = false
   List.filled_by(rng.below(150), at => {
     if rng.chance(if is_locked { 0.2 } else { 0.1 }) { is_locked = not is_locked }
@@ -180,11 +181,11 @@ fn Scene.steps(self) -> List<Step> {
 }
 
 test "the profiler agrees with a plain model, wherever batches end" (
-  scene: Scene,
+  work: Workload,
   size: BatchSize,
 ) {
-  counters = model(scene.steps(), scene.chosen(), scene.slice, scene.sampling())
-  expect profile(scene.steps(), scene.chosen(), scene.slice, scene.sampling(), size)
+  counters = model(work.steps(), work.chosen(), work.slice, work.sampling())
+  expect profile(work.steps(), work.chosen(), work.slice, work.sampling(), size)
     == Map.of(counters, counter => (counter.event, counter.reading))
 }
 
@@ -198,17 +199,17 @@ fn tallied(samples: [(Address, Bool)]) -> ledger.Tallies {
 type LoopAddress = u16 where it < 11
 
 test "each ledger agrees with the plain model, and changes no reading" (
-  scene: Scene,
+  work: Workload,
   size: BatchSize,
   ends: (LoopAddress, LoopAddress),
 ) {
-  steps = scene.steps().map(step => Step { ..step, address: step.address % 11 })
+  steps = work.steps().map(step => Step { ..step, address: step.address % 11 })
   (first, last) = (min(ends.0, ends.1), max(ends.0, ends.1))
-  profiler = Profiler(scene.chosen(), scene.slice, scene.sampling(), Place { first, last })
+  profiler = Profiler(work.chosen(), work.slice, work.sampling(), Place { first, last })
   results = results_of(steps, profiler, size)
-  expect results.readings == profile(steps, scene.chosen(), scene.slice, scene.sampling())
+  expect results.readings == profile(steps, work.chosen(), work.slice, work.sampling())
 
-  for counter in model(steps, scene.chosen(), scene.slice, scene.sampling()) {
+  for counter in model(steps, work.chosen(), work.slice, work.sampling()) {
     found = results.ledgers[counter.event]
     from_here = counter.overflows.filter(((cause, _)) => first <= cause <= last)
     expect found.counted == counter.events.count(cause => first <= cause <= last)
@@ -233,37 +234,40 @@ test "each ledger agrees with the plain model, and changes no reading" (
   }
 }
 
-test "the events share exactly two counters' time" (scene: Scene) {
-  readings = profile(scene.steps(), scene.chosen(), scene.slice, scene.sampling())
-  elapsed = scene.steps().sum(step => Int(step.count(:cycles)))
-  expect readings.values().sum(reading => reading.cycles_on) == min(scene.events, 2) * elapsed
+test "the events share exactly two counters' time" (work: Workload) {
+  readings = profile(work.steps(), work.chosen(), work.slice, work.sampling())
+  elapsed = work.steps().sum(step => Int(step.count(:cycles)))
+  expect readings.values().sum(reading => reading.cycles_on) == min(work.events, 2) * elapsed
 }
 
-test "what happens while an event is off the counters leaves no trace" (scene: Scene) {
+test "what happens while an event is off the counters leaves no trace" (work: Workload) {
   // With a miss at every step, and every miss captured, the samples show when it had a turn.
-  var all_missing = copy scene.steps()
+  var all_missing = copy work.steps()
   for edit step in all_missing { step.counts[Int(Event.misses)] = 1 }
-  seen = profile(all_missing, Event.all, scene.slice, Sampling { method: :precise, period: 1 })
+  seen = profile(all_missing, Event.all, work.slice, Sampling { method: :precise, period: 1 })
 
-  altered = scene.steps().map(step => {
+  altered = work.steps().map(step => {
     if seen[:misses].samples.has(step.address) { step } else { all_missing[step.address] }
   })
 
-  expect profile(altered, Event.all, scene.slice, scene.sampling())
-    == profile(scene.steps(), Event.all, scene.slice, scene.sampling())
+  expect profile(altered, Event.all, work.slice, work.sampling())
+    == profile(work.steps(), Event.all, work.slice, work.sampling())
 }
 
-test "a reading depends only on its own event, during its own turns" (scene: Scene, event: Event) {
+test "a reading depends only on its own event, during its own turns" (
+  work: Workload,
+  event: Event,
+) {
   // With the event at every step, and every one captured, the samples show when it had a turn.
-  steps = scene.steps()
+  steps = work.steps()
   var probe = copy steps
   for edit step in probe { step.counts[Int(event)] = max(step.count(event), 1) }
-  seen = profile(probe, Event.all, scene.slice, Sampling { method: :precise, period: 1 })
+  seen = profile(probe, Event.all, work.slice, Sampling { method: :precise, period: 1 })
   is_watched = steps.map(step => seen[event].samples.has(step.address))
 
   // Cycles and locks decide the turns. But a step that's followed by a turn is a tick, however
   // long.
-  var rng = random.new(scene.seed), altered = copy steps
+  var rng = random.new(work.seed), altered = copy steps
   for at, edit step in altered {
     for other in Event.all[1..] {
       if other != event or not is_watched[at] { step.counts[Int(other)] = u8(rng.below(2)) }
@@ -274,6 +278,6 @@ test "a reading depends only on its own event, during its own turns" (scene: Sce
     if is_watched.get(at + 1) != false { step.counts[Int(Event.cycles)] += 9 }
   }
 
-  expect profile(altered, Event.all, scene.slice, scene.sampling())[event]
-    == profile(steps, Event.all, scene.slice, scene.sampling())[event]
+  expect profile(altered, Event.all, work.slice, work.sampling())[event]
+    == profile(steps, Event.all, work.slice, work.sampling())[event]
 }

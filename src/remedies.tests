@@ -1,5 +1,6 @@
 import ./counter { Reading }
-import ./scenes { Scene, program_from, table_in }
+import ./printed { table_in }
+import ./scenes { Scene, program_from }
 import ./session { Plan }
 
 // Half of the total difference between the two profiles' shares.

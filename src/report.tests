@@ -2,7 +2,8 @@ import ./assembly
 import ./counter { Interval, Sampling }
 import ./cpu
 import ./events { Event, Step }
-import ./scenes { Limit, Scene, program_from, table_in }
+import ./printed { plain_cells, table_in }
+import ./scenes { Limit, Scene, program_from }
 import ./session { Plan }
 
 // Each event starts its first turn at a tick of its own, so that's all that has to be counted.
@@ -57,8 +58,7 @@ test "the printed report is true of any program" (scene: Scene) {
       line = profile_lines.first_where(found => found.starts_with(label))
       expect (line is not none) == (caused > 0 or samples > 0)
 
-      cells = line?.trim_prefix(label) else continue
-      numbers = cells.words().filter(cell => not cell.ends_with("%") and not cell.starts_with("#"))
+      cells = plain_cells(line else continue, label)
       estimated = if not had_a_turn {
         "unmeasured"
       } else if reading.samples.is_empty() {
@@ -67,7 +67,7 @@ test "the printed report is true of any program" (scene: Scene) {
         rounded(whole * samples, reading.sample_count()).with_commas()
       }
 
-      expect numbers.join(" ") == "{caused.with_commas()} {estimated}"
+      expect cells.join(" ") == "{caused.with_commas()} {estimated}"
     }
   }
 }

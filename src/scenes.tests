@@ -18,11 +18,20 @@ pub fn program_from(seed: Int) -> Program {
   })
 }
 
+// These suit a run of a thousand instructions or so, which then has many overflows and turns.
 pub type Small = Int where 1 <= it <= 60
 pub type Delay = u32 where it <= 6
+
 pub type Limit = Int where 0 <= it <= 1500
 pub type EventCount = Int where 1 <= it <= 7
 
+// Returns this many different events, in a random order.
+pub fn events_from(seed: Int, count: EventCount) -> List<Event> {
+  var rng = random.new(seed)
+  rng.sample(Event.all, count)
+}
+
+// The settings for a whole run of a program.
 pub data Scene {
   seed: Int,
   events: EventCount,
@@ -35,10 +44,9 @@ pub data Scene {
 }
 
 pub fn Scene.plan(self) -> Plan {
-  var rng = random.new(@seed)
   Plan {
     kind: :every_trial(2),
-    events: rng.sample(Event.all, @events),
+    events: events_from(@seed, @events),
     slice_cycles: @slice,
     sampling: Sampling {
       method: @method,
@@ -61,10 +69,4 @@ pub fn misses_from(rows: [(Int, Int)]) -> (Truth, Reading) {
   }
 
   (truth, reading)
-}
-
-// Returns the lines of the table with this heading, with a single space between columns.
-pub fn table_in(report: Str, heading: Str) -> List<Text> {
-  section = report.split_text("\n\n").first_where(part => part.starts_with("{heading} "))
-  (section else "").lines().map(line => line.words().list().join(" "))
 }

@@ -1,4 +1,5 @@
 import ./assembly
+import ./scenes { Delay, Small }
 
 // It runs 2,102 instructions, which is more than two batches.
 const source = """
@@ -120,9 +121,6 @@ test "a late trial isn't a repeat of an early one" {
   blamed = run(program, plan).trials(:both, :cycles).map(reading => reading.samples.keys())
   expect blamed.size == 300 and Set.of(blamed).size == 300
 }
-
-type Small = Int where 1 <= it <= 60
-type Delay = u32 where it <= 6
 
 test "the shown trial is the first of a whole run, and tracing it changes nothing" (
   method: Method,

@@ -1,7 +1,8 @@
 import csv
 import ./counter { Interval, Sampling }
+import ./printed { plain_cells, table_in }
 import ./report
-import ./scenes { Limit, Scene, program_from, table_in }
+import ./scenes { Limit, Scene, program_from }
 import ./session { Plan }
 
 // Reads the CSV back with the library's reader. It comes from a single trial, as it does in main.
@@ -12,18 +13,13 @@ fn records_of(program: Program, plan: Plan) -> List<Row> {
   csv.rows(text, ',')
 }
 
-// Returns the numbers and words in the rest of a report's line, without its shares and bars.
-fn plain_cells(line: Str, label: Str) -> List<Text> {
-  line.trim_prefix(label)
-    .words()
-    .filter(cell => not cell.ends_with("%") and not cell.starts_with("#"))
-    .map(cell => cell.replace(",", ""))
-}
+// Returns the report's cells as the CSV would write them.
+fn without_commas(cells: [Text]) -> List<Text> { cells.map(cell => cell.replace(",", "")) }
 
 test "the CSV agrees with the printed report" (scene: Scene) {
   (program, plan) = (program_from(scene.seed), scene.plan())
   outcome = session.run(program, plan)
-  printed = report.render(program, outcome, program.size)
+  report_text = report.render(program, outcome, program.size)
   records = records_of(program, plan)
 
   for place, event in plan.events {
@@ -31,10 +27,10 @@ test "the CSV agrees with the printed report" (scene: Scene) {
     expect records[0][column..column + 3]
       == ["{event.name}_exact", "{event.name}_samples", "{event.name}_estimated"]
 
-    totals = plain_cells(table_in(printed, "TOTALS")[1 + place], event.name)
+    totals = without_commas(plain_cells(table_in(report_text, "TOTALS")[1 + place], event.name))
     is_measured = totals[1] != "unmeasured"
     has_samples = is_measured and totals[totals.size - 2] != "0"
-    profile_lines = table_in(printed, event.name.upper_ascii())
+    profile_lines = table_in(report_text, event.name.upper_ascii())
     reading = outcome.trials(scene.method, event)[0]
 
     for at, record in records[1..] {
@@ -44,7 +40,7 @@ test "the CSV agrees with the printed report" (scene: Scene) {
       // The report leaves out an instruction that caused nothing and wasn't blamed.
       shown = profile_lines
           .first_where(found => found.starts_with(label))
-          .map(found => plain_cells(found, label))
+          .map(found => without_commas(plain_cells(found, label)))
         else ["0", "0"]
       expect exact == shown[0]
       if is_measured {
