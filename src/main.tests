@@ -4,47 +4,57 @@ import server/scenarios { CommandResult, read_file, read_file_bytes, run_command
 import ./printed { squeezed_lines }
 
 const examples = embed "../examples/"
+const default_limit = 20_000
 
 fn with_examples(scene: fn()) {
   scenarios.run(main, autostart: false, files: examples, scene)
 }
 
-// Returns a report's lines, with a single space between columns.
-fn report_of(arguments: Str) -> List<Text> {
-  result = run_command("run --limit 20000 {arguments}")
+// Runs `run` or `explain`, and gives it the limit.
+fn skid(arguments: Str, limit: Size = default_limit) -> CommandResult {
+  run_command("{arguments} --limit {limit}")
+}
+
+// Expects the command to succeed, and returns its lines with a single space between columns.
+fn lines_of(arguments: Str, limit: Size = default_limit) -> List<Text> {
+  result = skid(arguments, limit)
   expect result.exit_code == 0 and result.stderr == ""
   squeezed_lines(result.stdout)
 }
 
+fn refusal(message: Str) -> CommandResult {
+  CommandResult { exit_code: 2, stderr: "skid: {message}\n" }
+}
+
 test "an event with no turn is unmeasured, and one that had a turn can be zero" with scenarios {
   with_examples(() => {
-    lines = report_of("lockstep.asm -e instructions -e stores -e loads -e misses")
+    lines = lines_of("run lockstep.asm -e instructions -e stores -e loads -e misses")
     expect lines.has("instructions 20,000 20,000 none 100.0% 20 0")
     expect lines.has("stores 0 0 none 100.0% 0 0")
     expect lines.has("loads 13,332 unmeasured") and lines.has("misses 1 unmeasured")
-    expect report_of("lockstep.asm").has("stores 0 unmeasured")
+    expect lines_of("run lockstep.asm").has("stores 0 unmeasured")
   })
 }
 
 test "a turn that isn't typical gives a wrong total" with scenarios {
   with_examples(() => {
     write_file("burst.asm", "load r1, 0\nload r1, 16\nstore r1, 32\nstore r1, 48\nhalt")
-    lines = report_of("burst.asm -e loads -e misses -e stores --slice 84 --period 1 --skid 0")
+    lines = lines_of("run burst.asm -e loads -e misses -e stores --slice 84 --period 1 --skid 0")
     expect lines.has("loads 2 4 +100.0% 50.3% 2 0")
   })
 }
 
 test "each example blames the instruction that its comment says" with scenarios {
   with_examples(() => {
-    late = report_of("late.asm -e cycles")
+    late = lines_of("run late.asm -e cycles")
     expect late.has("The samples blame `6: xor r4, r2`, which caused 3.2%.")
     expect late.has("The real leader is `3: div r2, 7`, which caused 77.4%.")
 
-    locked = report_of("locked.asm -e misses --period 10")
+    locked = lines_of("run locked.asm -e misses --period 10")
     expect locked.has("4: load r3, r2 2,000 100.0% ########## 0 0.0%")
     expect locked.has("9: unlock 0 0.0% 2,000 100.0% ##########")
 
-    lockstep = report_of("lockstep.asm -e loads --method precise")
+    lockstep = lines_of("run lockstep.asm -e loads --method precise")
     expect lockstep.count(line => line.ends_with("3,333 25.0% ### 0 0.0%")) == 3
     expect lockstep.count(line => line.ends_with("3,333 25.0% ### 13,332 100.0% ##########")) == 1
   })
@@ -52,7 +62,7 @@ test "each example blames the instruction that its comment says" with scenarios 
 
 test "a profile says what isn't known, and leaves no event out" with scenarios {
   with_examples(() => {
-    lines = report_of("lockstep.asm -e cycles -e misses -e loads --top 1 --period 1000000000")
+    lines = lines_of("run lockstep.asm -e cycles -e misses -e loads --top 1 --period 1000000000")
     expect lines.has("2: load r2, 0 1 100.0% ########## no samples")
     expect lines.has("2: load r2, 0 3,333 25.0% ### unmeasured")
     expect lines.has("3 others 9,999 75.0% ######## unmeasured")
@@ -61,11 +71,11 @@ test "a profile says what isn't known, and leaves no event out" with scenarios {
 
 test "precise capture cures skid, and a random period cures lockstep" with scenarios {
   with_examples(() => {
-    late = report_of("late.asm -e branches --period 20")
+    late = lines_of("run late.asm -e branches --period 20")
     expect late.has("branches 100.0% 100.0% 0.0% 0.0%")
     expect late.has("branches no clear change better better no clear change")
 
-    lockstep = report_of("lockstep.asm -e loads --period 100 --skid 0")
+    lockstep = lines_of("run lockstep.asm -e loads --period 100 --skid 0")
     expect lockstep.any(line => line.starts_with("loads 75.0% "))
     expect lockstep.has("loads better no clear change better better")
   })
@@ -73,10 +83,10 @@ test "precise capture cures skid, and a random period cures lockstep" with scena
 
 test "a cure needs six trials, and the chosen method's samples decide who's blamed" with scenarios {
   with_examples(() => {
-    five = report_of("late.asm -e branches --period 20 --trials 5")
+    five = lines_of("run late.asm -e branches --period 20 --trials 5")
     expect five.has("branches no clear change no clear change no clear change no clear change")
     for trials in [6, 11] {
-      lines = report_of("late.asm -e branches --period 20 --trials {trials} --method precise")
+      lines = lines_of("run late.asm -e branches --period 20 --trials {trials} --method precise")
       expect lines.has("branches no clear change better better no clear change")
       expect lines.any(line => line.ends_with("averaged over {trials} trials."))
       expect not lines.any(line => line.starts_with("The samples blame"))
@@ -87,7 +97,7 @@ test "a cure needs six trials, and the chosen method's samples decide who's blam
 test "a result that only just passes the sign test is reported" with scenarios {
   with_examples(() => {
     // A random period loses 13 of these trials and wins 4. Luck is that uneven 4.9% of the time.
-    lines = report_of("late.asm --slice 1000 --trials 17 --seed 25")
+    lines = lines_of("run late.asm --slice 1000 --trials 17 --seed 25")
     expect lines.has("cycles worse better better worse")
   })
 }
@@ -109,7 +119,7 @@ test "a remedy that gains exactly one percentage point wins its trials" with sce
       halt
       """
     write_file("point.asm", source)
-    lines = report_of("point.asm -e loads --period 1 --skid 0")
+    lines = lines_of("run point.asm -e loads --period 1 --skid 0")
     expect lines.has("loads 1.0% 1.0% 0.0% 0.0%")
     expect lines.has("loads no clear change better better no clear change")
   })
@@ -117,14 +127,14 @@ test "a remedy that gains exactly one percentage point wins its trials" with sce
 
 test "a remedy is judged even if only it got samples" with scenarios {
   with_examples(() => {
-    lines = report_of("late.asm -e branches --period 20 --skid 30000")
+    lines = lines_of("run late.asm -e branches --period 20 --skid 30000")
     expect lines.has("branches 100.0% 100.0% 0.0% 0.0%")
   })
 }
 
 test "no remedy is judged without samples" with scenarios {
   with_examples(() => {
-    lines = report_of("lockstep.asm -e stores -e misses -e loads --period 1000000000")
+    lines = lines_of("run lockstep.asm -e stores -e misses -e loads --period 1000000000")
     for line in ["stores no events", "misses no samples", "loads unmeasured"] {
       expect lines.count(found => found == line) == 2
     }
@@ -133,15 +143,15 @@ test "no remedy is judged without samples" with scenarios {
 
 test "a seed repeats its report" with scenarios {
   with_examples(() => {
-    first = report_of("late.asm --method random --seed 7")
-    expect report_of("late.asm --method random --seed 7") == first
-    expect report_of("late.asm --method random --seed 8") != first
+    first = lines_of("run late.asm --method random --seed 7")
+    expect lines_of("run late.asm --method random --seed 7") == first
+    expect lines_of("run late.asm --method random --seed 8") != first
   })
 }
 
 test "the summary gives the settings" with scenarios {
   with_examples(() => {
-    expect report_of("late.asm --jitter 2 --method random --period 50")[..2] == [
+    expect lines_of("run late.asm --jitter 2 --method random --period 50")[..2] == [
       "The program reached the limit after 20,000 instructions and 77,514 cycles.",
       "Period: random around 50 events. Skid: 3 to 5 instructions. Slice: 100,000 cycles.",
     ]
@@ -152,31 +162,26 @@ test "assembled bytes run as their source does" with scenarios {
   with_examples(() => {
     expect run_command("assemble late.asm -o late.bin") == CommandResult {}
     expect read_file_bytes("late.bin")?.size == 44
-    expect report_of("late.bin") == report_of("late.asm")
+    expect lines_of("run late.bin") == lines_of("run late.asm")
   })
 }
 
 test "a program that faults is reported as far as it got" with scenarios {
   with_examples(() => {
     write_file("zero.bin", [6, 0x10, 0, 0])
-    result = run_command("run --limit 9 zero.bin")
+    result = skid("run zero.bin")
     expect result.exit_code == 1
     expect result.stderr == "skid: the program divided by zero at address 0\n"
     expect result.stdout.contains("after 0 instructions and 0 cycles")
   })
 }
 
-fn refusal(message: Str) -> CommandResult {
-  CommandResult { exit_code: 2, stderr: "skid: {message}\n" }
-}
-
 test "bad input is refused" with scenarios {
   with_examples(() => {
     write_file("bad.asm", "nop\nfrob")
     write_file("bad.bin", [99, 0, 0, 0])
-    expect run_command("run --limit 9 bad.asm") == refusal("bad.asm: line 2: unknown instruction")
-    expect run_command("run --limit 9 bad.bin")
-      == refusal("bad.bin: unknown opcode 99 at address 0")
+    expect skid("run bad.asm") == refusal("bad.asm: line 2: unknown instruction")
+    expect skid("run bad.bin") == refusal("bad.bin: unknown opcode 99 at address 0")
     expect run_command("run none") == refusal("none: no such file or folder")
     expect run_command("run none -e loads -e loads")
       == refusal("--event: names an event twice (see --help)")
@@ -189,18 +194,11 @@ test "bad input is refused" with scenarios {
   })
 }
 
-// Returns an explanation's lines, with a single space between columns.
-fn explanation_of(arguments: Str) -> List<Text> {
-  result = run_command("explain --limit 20000 {arguments}")
-  expect result.exit_code == 0 and result.stderr == ""
-  squeezed_lines(result.stdout)
-}
-
 test "explain opens as run does, and sums up the place" with scenarios {
   with_examples(() => {
     options = "-e misses -e stores --period 10"
-    lines = explanation_of("locked.asm 9 {options}")
-    expect lines[..2] == report_of("locked.asm {options}")[..2]
+    lines = lines_of("explain locked.asm 9 {options}")
+    expect lines[..2] == lines_of("run locked.asm {options}")[..2]
     expect lines[2..7] == [
       "Here: address 9.",
       "",
@@ -209,7 +207,7 @@ test "explain opens as run does, and sums up the place" with scenarios {
       "stores 0 0 0 0 0 0",
     ]
 
-    lines_of_loop = explanation_of("lockstep.asm again -e loads -e stores -e misses --period 1")
+    lines_of_loop = lines_of("explain lockstep.asm again -e loads -e stores -e misses --period 1")
     expect lines_of_loop[2] == "Here: addresses 2 to 8."
     expect lines_of_loop[6..8] == ["stores 0 no samples 0 0 0 0", "misses 1 unmeasured"]
   })
@@ -218,12 +216,12 @@ test "explain opens as run does, and sums up the place" with scenarios {
 test "explain draws run's random numbers, and --trials changes nothing" with scenarios {
   with_examples(() => {
     options = "-e cycles --method random --period 40 --jitter 5 --seed 7"
-    lines = explanation_of("late.asm 0-10 {options}")
-    expect explanation_of("late.asm 0-10 {options} --trials 65535") == lines
-    expect explanation_of("late.asm 0-10 {options} --seed 8") != lines
+    lines = lines_of("explain late.asm 0-10 {options}")
+    expect lines_of("explain late.asm 0-10 {options} --trials 65535") == lines
+    expect lines_of("explain late.asm 0-10 {options} --seed 8") != lines
 
-    estimated = explanation_of("late.asm 7 {options}")[5].words().list()[2]
-    profile_row = report_of("late.asm {options}").first_where(line => line.starts_with("7: "))
+    estimated = lines_of("explain late.asm 7 {options}")[5].words().list()[2]
+    profile_row = lines_of("run late.asm {options}").first_where(line => line.starts_with("7: "))
     expect profile_row?.contains("% {estimated} ") == true
   })
 }
@@ -238,7 +236,7 @@ test "a bad place is refused before the program runs" with scenarios {
       ("1", "goes past the last instruction"),
       ("end", "is a label that covers no instruction"),
     ] {
-      expect run_command("explain --limit 9 spin.asm {place}") == refusal("`{place}` {problem}")
+      expect skid("explain spin.asm {place}") == refusal("`{place}` {problem}")
     }
 
     expect run_command(`explain late.asm 'a"b\c'`) == refusal("`a\"b\\c` {unknown}")
@@ -246,7 +244,8 @@ test "a bad place is refused before the program runs" with scenarios {
     // This has no limit, and would never end.
     expect run_command("explain spin.asm nowhere").exit_code == 2
     expect run_command("explain late.asm 9-4") == refusal("`9-4` is a backward range")
-    expect explained(guarded, "7-10") == refusal("`7-10` goes past the last instruction")
+    write_file("p.asm", guarded)
+    expect skid("explain p.asm 7-10") == refusal("`7-10` goes past the last instruction")
     expect run_command("explain none 0") == refusal("none: no such file or folder")
   })
 }
@@ -254,8 +253,8 @@ test "a bad place is refused before the program runs" with scenarios {
 test "a byte program is explained as its source is, but has no labels" with scenarios {
   with_examples(() => {
     expect run_command("assemble late.asm -o late.bin") == CommandResult {}
-    expect explanation_of("late.bin 2-10") == explanation_of("late.asm again")
-    expect run_command("explain --limit 9 late.bin again").exit_code == 2
+    expect lines_of("explain late.bin 2-10") == lines_of("explain late.asm again")
+    expect skid("explain late.bin again").exit_code == 2
   })
 }
 
@@ -265,7 +264,7 @@ const guarded = """
           div r3, 7
   guard:  lock
           load r4, r2
-          store r4, r2
+          store r4, r2+1
           unlock
   tail:   sub r1, 1
           jnz r1, again
@@ -296,11 +295,6 @@ const faulting = """
           jump work
   """
 
-fn explained(source: Str, arguments: Str) -> CommandResult {
-  write_file("p.asm", source)
-  run_command("explain --limit 20000 p.asm {arguments}")
-}
-
 test "unlock's samples are traced to their causes, in the lock and before it" with scenarios {
   with_examples(() => {
     arguments = "6 -e misses -e instructions --period 1 --skid 1"
@@ -324,7 +318,8 @@ test "unlock's samples are traced to their causes, in the lock and before it" wi
       lost: one was pending          3  100.0%
 
       """
-    expect explained(guarded, arguments) == CommandResult { stdout }
+    write_file("p.asm", guarded)
+    expect skid("explain p.asm {arguments}") == CommandResult { stdout }
   })
 }
 
@@ -352,7 +347,8 @@ test "a label covers up to the next, and its lost overflows are listed" with sce
       7: sub r1, 1            3  100.0%     0
 
       """
-    expect explained(guarded, arguments) == CommandResult { stdout }
+    write_file("p.asm", guarded)
+    expect skid("explain p.asm {arguments}") == CommandResult { stdout }
   })
 }
 
@@ -378,13 +374,14 @@ test "precise capture blames each cause, and --top gathers the rest" with scenar
       3 others               12   5.7%     0
 
       """
-    expect explained(guarded, arguments) == CommandResult { stdout }
+    write_file("p.asm", guarded)
+    expect skid("explain p.asm {arguments}") == CommandResult { stdout }
   })
 }
 
 test "lost overflows come after the others, whatever --top is" with scenarios {
   with_examples(() => {
-    arguments = "first -e loads -e stores --period 1 --skid 2 --top 1 --limit 23"
+    arguments = "first -e loads -e stores --period 1 --skid 2 --top 1"
     stdout = """
       The program reached the limit after 23 instructions and 84 cycles.
       Period: fixed at 1 event. Skid: 2 instructions. Slice: 100,000 cycles.
@@ -405,7 +402,8 @@ test "lost overflows come after the others, whatever --top is" with scenarios {
       lost: program ended            1  11.1%
 
       """
-    expect explained(three_loads, arguments) == CommandResult { stdout }
+    write_file("p.asm", three_loads)
+    expect skid("explain p.asm {arguments}", limit: 23) == CommandResult { stdout }
   })
 }
 
@@ -449,7 +447,8 @@ test "events that share counters lose overflows when their turns end" with scena
       lost: program ended            1   2.9%
 
       """
-    expect explained(three_loads, arguments) == CommandResult { stdout }
+    write_file("p.asm", three_loads)
+    expect skid("explain p.asm {arguments}") == CommandResult { stdout }
   })
 }
 
@@ -479,7 +478,8 @@ test "a program that faults is explained as far as it got" with scenarios {
       2: set r3, 6              2  100.0%     0
 
       """
-    expect explained(faulting, arguments) == CommandResult {
+    write_file("p.asm", faulting)
+    expect skid("explain p.asm {arguments}") == CommandResult {
       exit_code: 1,
       stdout,
       stderr: "skid: the program divided by zero at address 3\n",
@@ -493,24 +493,6 @@ test "the help says what explain does, and what a place is" with scenarios {
     expect run_command("explain --help").stdout
       .contains("an address, a range such as 4-9, or a label")
   })
-}
-
-const guarded_pair = """
-          set r1, 3
-  again:  add r2, 16
-          div r3, 7
-  guard:  lock
-          load r4, r2
-          store r4, r2+1
-          unlock
-  tail:   sub r1, 1
-          jnz r1, again
-          halt
-  """
-
-fn profiled(source: Str, arguments: Str) -> CommandResult {
-  write_file("p.asm", source)
-  run_command("run --limit 20000 p.asm {arguments}")
 }
 
 test "the CSV has three columns for each event, in the order that they were chosen" with scenarios {
@@ -530,7 +512,8 @@ test "the CSV has three columns for each event, in the order that they were chos
       9,"halt",0,0,0,1,0,0
 
       """
-    expect profiled(guarded_pair, arguments) == CommandResult { stdout }
+    write_file("p.asm", guarded)
+    expect skid("run p.asm {arguments}") == CommandResult { stdout }
   })
 }
 
@@ -565,7 +548,8 @@ test "the CSV has plain numbers, and a row for instructions that never ran" with
       10,"jump 1",0,0,0
 
       """
-    expect profiled(source, arguments) == CommandResult { stdout }
+    write_file("p.asm", source)
+    expect skid("run p.asm {arguments}") == CommandResult { stdout }
   })
 }
 
@@ -586,7 +570,8 @@ test "the CSV's estimates are scaled for events that share counters" with scenar
       9,"halt",0,0,0,0,0,0,1,0,0
 
       """
-    expect profiled(guarded_pair, arguments) == CommandResult { stdout }
+    write_file("p.asm", guarded)
+    expect skid("run p.asm {arguments}") == CommandResult { stdout }
   })
 }
 
@@ -609,7 +594,8 @@ test "an event with no samples has empty estimates in the CSV" with scenarios {
       4,"halt",0,0,,0,0,0
 
       """
-    expect profiled(source, arguments) == CommandResult { stdout }
+    write_file("p.asm", source)
+    expect skid("run p.asm {arguments}") == CommandResult { stdout }
   })
 }
 
@@ -626,7 +612,8 @@ test "after a fault, the CSV covers what ran before it" with scenarios {
       5,"jump 1",0,0,0
 
       """
-    expect profiled(faulting, arguments) == CommandResult {
+    write_file("p.asm", faulting)
+    expect skid("run p.asm {arguments}") == CommandResult {
       exit_code: 1,
       stdout,
       stderr: "skid: the program divided by zero at address 3\n",
@@ -644,7 +631,7 @@ test "the CSV has every event unless some are chosen" with scenarios {
               store r3, r1
       skip:   jump again
       """
-    arguments = "--csv --period 1 --skid 1 --slice 100 --limit 200"
+    arguments = "--csv --period 1 --skid 1 --slice 100"
     stdout = """
       address,instruction,cycles_exact,cycles_samples,cycles_estimated,instructions_exact,instructions_samples,instructions_estimated,loads_exact,loads_samples,loads_estimated,stores_exact,stores_samples,stores_estimated,misses_exact,misses_samples,misses_estimated,branches_exact,branches_samples,branches_estimated,mispredicts_exact,mispredicts_samples,mispredicts_estimated
       0,"add r1, 16",37,4,289,37,6,38,0,0,0,0,0,0,0,0,0,0,7,38,0,0,0
@@ -655,14 +642,16 @@ test "the CSV has every event unless some are chosen" with scenarios {
       5,"jump 0",36,5,361,36,5,31,0,0,0,0,6,18,0,0,0,36,2,11,0,2,18
 
       """
-    expect profiled(source, arguments) == CommandResult { stdout }
+    write_file("p.asm", source)
+    expect skid("run p.asm {arguments}", limit: 200) == CommandResult { stdout }
   })
 }
 
 test "an event with no turn is unmeasured in the CSV, unlike one that was watched" with scenarios {
   with_examples(() => {
     arguments = "--csv -e stores -e branches -e loads -e mispredicts --period 1 --skid 0"
-    result = profiled("load r1, 0\nstore r1, 0\nhalt", arguments)
+    write_file("p.asm", "load r1, 0\nstore r1, 0\nhalt")
+    result = skid("run p.asm {arguments}")
     expect result.exit_code == 0
       and result.stdout.lines()[1..] == [
         `0,"load r1, 0",0,0,0,0,0,,1,unmeasured,unmeasured,0,unmeasured,unmeasured`,
@@ -671,7 +660,8 @@ test "an event with no turn is unmeasured in the CSV, unlike one that was watche
       ]
 
     // No instruction ran, so not even the first event had a turn.
-    expect profiled("div r1, 0", "--csv -e cycles").stdout.lines()[1..]
+    write_file("p.asm", "div r1, 0")
+    expect skid("run p.asm --csv -e cycles").stdout.lines()[1..]
       == [`0,"div r1, 0",0,unmeasured,unmeasured`]
   })
 }
@@ -679,21 +669,22 @@ test "an event with no turn is unmeasured in the CSV, unlike one that was watche
 test "--top and --trials change nothing in the CSV, but the seed does" with scenarios {
   with_examples(() => {
     options = "late.asm --csv --method random --period 40 --jitter 5 --slice 1000"
-    lines = report_of(options)
-    expect report_of("{options} --top 0 --trials 65535") == lines
-    expect report_of("{options} --seed 8") != lines
+    lines = lines_of("run {options}")
+    expect lines_of("run {options} --top 0 --trials 65535") == lines
+    expect lines_of("run {options} --seed 8") != lines
   })
 }
 
 test "--csv is run's alone, and bad input is refused as it is without it" with scenarios {
   with_examples(() => {
-    expect explained(guarded_pair, "guard --csv") == refusal("unknown option --csv (see --help)")
+    write_file("p.asm", guarded)
+    expect skid("explain p.asm guard --csv") == refusal("unknown option --csv (see --help)")
     expect run_command("run --help").stdout.contains("--csv")
     expect not run_command("explain --help").stdout.contains("--csv")
 
     for arguments in ["none", "late.asm --trials 0", "late.asm --top -1"] {
-      refused = run_command("run --limit 9 {arguments}")
-      expect refused.exit_code == 2 and run_command("run --limit 9 {arguments} --csv") == refused
+      refused = skid("run {arguments}")
+      expect refused.exit_code == 2 and skid("run {arguments} --csv") == refused
     }
   })
 }
@@ -708,7 +699,7 @@ test "a remedy that wins most trials but raises the average error isn't better" 
               jnz r1, again
               halt
       """
-    arguments = "--period 3 --slice 200 --trials 100 --limit 50000"
+    arguments = "--period 3 --slice 200 --trials 100"
     stdout = """
       The program halted after 40,002 instructions and 270,026 cycles.
       Period: fixed at 3 events. Skid: 3 instructions. Slice: 200 cycles.
@@ -768,7 +759,8 @@ test "a remedy that wins most trials but raises the average error isn't better" 
       A change is clear if it shows in MISPLACED and in more trials than luck would explain (six at least).
 
       """
-    expect profiled(source, arguments) == CommandResult { stdout }
+    write_file("p.asm", source)
+    expect skid("run p.asm {arguments}", limit: 50_000) == CommandResult { stdout }
   })
 }
 
@@ -783,7 +775,8 @@ test "a remedy that loses most trials but lowers the average error isn't worse" 
               jnz r1, again
               halt
       """
-    arguments = "-e cycles -e instructions -e branches -e loads --period 30 --slice 10 --trials 100 --top 0 --limit 60000"
+    arguments =
+      "-e cycles -e instructions -e branches -e loads --period 30 --slice 10 --trials 100 --top 0"
     stdout = """
       The program halted after 50,002 instructions and 126,226 cycles.
       Period: fixed at 30 events. Skid: 3 instructions. Slice: 10 cycles.
@@ -827,7 +820,8 @@ test "a remedy that loses most trials but lowers the average error isn't worse" 
       A change is clear if it shows in MISPLACED and in more trials than luck would explain (six at least).
 
       """
-    expect profiled(source, arguments) == CommandResult { stdout }
+    write_file("p.asm", source)
+    expect skid("run p.asm {arguments}", limit: 60_000) == CommandResult { stdout }
   })
 }
 
@@ -842,7 +836,8 @@ test "a change that doesn't show in MISPLACED isn't clear" with scenarios {
               jnz r1, again
               halt
       """
-    arguments = "-e cycles -e loads -e instructions -e branches --period 10 --slice 10 --trials 100 --top 0 --limit 2000"
+    arguments =
+      "-e cycles -e loads -e instructions -e branches --period 10 --slice 10 --trials 100 --top 0"
     stdout = """
       The program halted after 1,502 instructions and 2,886 cycles.
       Period: fixed at 10 events. Skid: 3 instructions. Slice: 10 cycles.
@@ -884,7 +879,8 @@ test "a change that doesn't show in MISPLACED isn't clear" with scenarios {
       A change is clear if it shows in MISPLACED and in more trials than luck would explain (six at least).
 
       """
-    expect profiled(source, arguments) == CommandResult { stdout }
+    write_file("p.asm", source)
+    expect skid("run p.asm {arguments}", limit: 2000) == CommandResult { stdout }
   })
 }
 
@@ -902,8 +898,7 @@ test "assemble doesn't replace another source file" with scenarios {
       1,"halt",1,1,1
 
       """
-    expect run_command("run --limit 9 b.asm -e instructions --period 1 --skid 0 --csv")
-      == CommandResult { stdout }
+    expect skid("run b.asm -e instructions --period 1 --skid 0 --csv") == CommandResult { stdout }
   })
 }
 
@@ -945,13 +940,15 @@ test "a comment ends at a carriage return, in every command" with scenarios {
       4,"halt",1,1,1
 
       """
-    expect profiled(source, "-e instructions --period 1 --skid 0 --csv") == CommandResult { stdout }
-    expect explained(source, "again").stdout.contains("Here: addresses 1 to 4.")
+    write_file("p.asm", source)
+    expect skid("run p.asm -e instructions --period 1 --skid 0 --csv") == CommandResult { stdout }
+    expect skid("explain p.asm again").stdout.contains("Here: addresses 1 to 4.")
 
     write_file("three.asm", "nop ; a\rnop\rhalt\r")
     expect run_command("assemble three.asm -o three.bin") == CommandResult {}
     expect read_file_bytes("three.bin") == [1, 0, 0, 0, 1, 0, 0, 0, 0, 0, 0, 0]
-    expect profiled("nop\r\n\n\r; four\rfrob", "") == refusal("p.asm: line 5: unknown instruction")
+    write_file("p.asm", "nop\r\n\n\r; four\rfrob")
+    expect skid("run p.asm") == refusal("p.asm: line 5: unknown instruction")
   })
 }
 
@@ -966,7 +963,7 @@ test "no real leader is named if it would be shown as no worse" with scenarios {
               jnz r1, again
               halt
       """
-    arguments = "-e cycles --period 1 --skid 1 --trials 1 --limit 250000"
+    arguments = "-e cycles --period 1 --skid 1 --trials 1"
     stdout = """
       The program halted after 240,003 instructions and 360,067 cycles.
       Period: fixed at 1 event. Skid: 1 instruction. Slice: 100,000 cycles.
@@ -992,7 +989,8 @@ test "no real leader is named if it would be shown as no worse" with scenarios {
       A change is clear if it shows in MISPLACED and in more trials than luck would explain (six at least).
 
       """
-    expect profiled(source, arguments) == CommandResult { stdout }
+    write_file("p.asm", source)
+    expect skid("run p.asm {arguments}", limit: 250_000) == CommandResult { stdout }
   })
 }
 
@@ -1007,7 +1005,7 @@ test "a real leader is named if it leads by a tenth of a point" with scenarios {
               jnz r1, again
               halt
       """
-    arguments = "-e cycles --period 1 --skid 1 --trials 1 --limit 30000"
+    arguments = "-e cycles --period 1 --skid 1 --trials 1"
     stdout = """
       The program halted after 20,003 instructions and 30,067 cycles.
       Period: fixed at 1 event. Skid: 1 instruction. Slice: 100,000 cycles.
@@ -1035,13 +1033,14 @@ test "a real leader is named if it leads by a tenth of a point" with scenarios {
       A change is clear if it shows in MISPLACED and in more trials than luck would explain (six at least).
 
       """
-    expect profiled(source, arguments) == CommandResult { stdout }
+    write_file("p.asm", source)
+    expect skid("run p.asm {arguments}", limit: 30_000) == CommandResult { stdout }
   })
 }
 
 test "a lead of a few cycles in the lockstep example isn't a mistake" with scenarios {
   with_examples(() => {
-    lines = report_of("lockstep.asm -e cycles --skid 0 --limit 2000000")
+    lines = lines_of("run lockstep.asm -e cycles --skid 0", limit: 2_000_000)
     expect lines[0].starts_with("The program halted")
     expect not lines.any(line => line.contains("which caused"))
   })
@@ -1102,9 +1101,9 @@ test "a byte program takes four bytes an instruction, and has a report but no la
       A change is clear if it shows in MISPLACED and in more trials than luck would explain (six at least).
 
       """
-    expect run_command("run --limit 20000 p.bin -e loads -e stores -e misses --period 1 --skid 1")
+    expect skid("run p.bin -e loads -e stores -e misses --period 1 --skid 1")
       == CommandResult { stdout }
-    expect run_command("explain --limit 9 p.bin again")
+    expect skid("explain p.bin again")
       == refusal("`again` isn't an address, a range such as 4-9, or one of the program's labels")
   })
 }
@@ -1135,7 +1134,8 @@ test "a program that leaves its code gets a whole report" with scenarios {
       A change is clear if it shows in MISPLACED and in more trials than luck would explain (six at least).
 
       """
-    expect profiled("mul r1, 2\nnop\nnop\n", arguments) == CommandResult {
+    write_file("p.asm", "mul r1, 2\nnop\nnop\n")
+    expect skid("run p.asm {arguments}") == CommandResult {
       exit_code: 1,
       stdout,
       stderr: "skid: the program found no instruction at address 3\n",
@@ -1164,8 +1164,8 @@ test "with a limit of 0, every event is unmeasured" with scenarios {
       A change is clear if it shows in MISPLACED and in more trials than luck would explain (six at least).
 
       """
-    expect profiled(three_rounds, "-e cycles -e loads --jitter 2 --limit 0")
-      == CommandResult { stdout }
+    write_file("p.asm", three_rounds)
+    expect skid("run p.asm -e cycles -e loads --jitter 2", limit: 0) == CommandResult { stdout }
   })
 }
 
@@ -1183,18 +1183,18 @@ test "the CSV has an unmeasured event's exact counts beside the others' samples"
       6,"halt",0,0,0,0,0,0,0,unmeasured,unmeasured
 
       """
-    expect profiled(three_rounds, arguments) == CommandResult { stdout }
+    write_file("p.asm", three_rounds)
+    expect skid("run p.asm {arguments}") == CommandResult { stdout }
   })
 }
 
 test "a refusal names the line under mixed line endings, or the bytes that are short"
     with scenarios {
   with_examples(() => {
-    expect profiled("nop ; one\rnop\r\nnop\n\rjump nowhere\nhalt\n", "")
-      == refusal("p.asm: line 5: unknown label")
+    write_file("p.asm", "nop ; one\rnop\r\nnop\n\rjump nowhere\nhalt\n")
+    expect skid("run p.asm") == refusal("p.asm: line 5: unknown label")
 
     write_file("p.bin", "abcde")
-    expect run_command("run --limit 9 p.bin")
-      == refusal("p.bin: the last instruction has fewer than 4 bytes")
+    expect skid("run p.bin") == refusal("p.bin: the last instruction has fewer than 4 bytes")
   })
 }
