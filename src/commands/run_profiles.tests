@@ -2,6 +2,7 @@
 
 import server/scenarios { CommandResult, write_file }
 import ../main { lines_of, skid, with_examples }
+import ../printed { table_in }
 
 test "each example blames the instruction that its comment says" with scenarios {
   with_examples(() => {
@@ -28,89 +29,35 @@ test "a profile says what isn't known, and leaves no event out" with scenarios {
   })
 }
 
+// The first load's one miss is a lead of 40 cycles, which shows less the longer this runs.
+fn two_loads(rounds: Int) -> CommandResult {
+  source = """
+            nop
+            set r1, {rounds}
+    again:  load r2, 0
+            load r3, 1
+            sub r1, 1
+            jnz r1, again
+            halt
+    """
+  write_file("p.asm", source)
+  skid("run p.asm -e cycles --period 1 --skid 1 --trials 1", limit: 250_000)
+}
+
 test "no real leader is named if it would be shown as no worse" with scenarios {
   with_examples(() => {
-    source = """
-              nop
-              set r1, 60000
-      again:  load r2, 0
-              load r3, 1
-              sub r1, 1
-              jnz r1, again
-              halt
-      """
-    arguments = "-e cycles --period 1 --skid 1 --trials 1"
-    stdout = """
-      The program halted after 240,003 instructions and 360,067 cycles.
-      Period: fixed at 1 event. Skid: 1 instruction. Slice: 100,000 cycles.
-
-      TOTALS    exact  estimated  error  on a counter  samples     lost
-      cycles  360,067    360,067   none        100.0%  120,001  240,066
-
-      CYCLES              exact              sampled
-      0: nop                  1   0.0%             0   0.0%
-      1: set r1, 60000        1   0.0%             3   0.0%
-      2: load r2, 0     120,040  33.3%  ###        0   0.0%
-      3: load r3, 1     120,000  33.3%  ###  180,032  50.0%  #####
-      4: sub r1, 1       60,000  16.7%  ##         0   0.0%
-      5: jnz r1, 2       60,024  16.7%  ##   180,032  50.0%  #####
-      6: halt                 1   0.0%             0   0.0%
-
-      MISPLACED  plain  random  precise  both
-      cycles     50.0%   50.0%     0.0%  0.0%
-      That's the share of events that the samples failed to place, averaged over 1 trial.
-
-      REMEDIES  random period    precise capture  both             both vs. precise
-      cycles    no clear change  no clear change  no clear change  no clear change
-      A change is clear if it shows in MISPLACED and in more trials than luck would explain (six at least).
-
-      """
-    write_file("p.asm", source)
-    expect skid("run p.asm {arguments}", limit: 250_000) == CommandResult { stdout }
+    lines = table_in(two_loads(60_000).stdout, "CYCLES")
+    expect lines.has("2: load r2, 0 120,040 33.3% ### 0 0.0%")
+    expect lines.has("3: load r3, 1 120,000 33.3% ### 180,032 50.0% #####")
+    expect not lines.any(line => line.contains("which caused"))
   })
 }
 
 test "a real leader is named if it leads by a tenth of a point" with scenarios {
   with_examples(() => {
-    source = """
-              nop
-              set r1, 5000
-      again:  load r2, 0
-              load r3, 1
-              sub r1, 1
-              jnz r1, again
-              halt
-      """
-    arguments = "-e cycles --period 1 --skid 1 --trials 1"
-    stdout = """
-      The program halted after 20,003 instructions and 30,067 cycles.
-      Period: fixed at 1 event. Skid: 1 instruction. Slice: 100,000 cycles.
-
-      TOTALS   exact  estimated  error  on a counter  samples    lost
-      cycles  30,067     30,067   none        100.0%   10,001  20,066
-
-      CYCLES            exact              sampled
-      0: nop                1   0.0%             0   0.0%
-      1: set r1, 5000       1   0.0%             3   0.0%
-      2: load r2, 0    10,040  33.4%  ###        0   0.0%
-      3: load r3, 1    10,000  33.3%  ###   15,032  50.0%  #####
-      4: sub r1, 1      5,000  16.6%  ##         0   0.0%
-      5: jnz r1, 2      5,024  16.7%  ##    15,032  50.0%  #####
-      6: halt               1   0.0%             0   0.0%
-      The samples blame `3: load r3, 1`, which caused 33.3%.
-      The real leader is `2: load r2, 0`, which caused 33.4%.
-
-      MISPLACED  plain  random  precise  both
-      cycles     50.0%   50.0%     0.0%  0.0%
-      That's the share of events that the samples failed to place, averaged over 1 trial.
-
-      REMEDIES  random period    precise capture  both             both vs. precise
-      cycles    no clear change  no clear change  no clear change  no clear change
-      A change is clear if it shows in MISPLACED and in more trials than luck would explain (six at least).
-
-      """
-    write_file("p.asm", source)
-    expect skid("run p.asm {arguments}", limit: 30_000) == CommandResult { stdout }
+    lines = table_in(two_loads(5000).stdout, "CYCLES")
+    expect lines.has("The samples blame `3: load r3, 1`, which caused 33.3%.")
+    expect lines.has("The real leader is `2: load r2, 0`, which caused 33.4%.")
   })
 }
 
@@ -119,5 +66,15 @@ test "a lead of a few cycles in the lockstep example isn't a mistake" with scena
     lines = lines_of("run lockstep.asm -e cycles --skid 0", limit: 2_000_000)
     expect lines[0].starts_with("The program halted")
     expect not lines.any(line => line.contains("which caused"))
+  })
+}
+
+const hidden_lead_report: Str = embed "reports/hidden_lead.txt"
+const visible_lead_report: Str = embed "reports/visible_lead.txt"
+
+test "the reports of the two close leads are as recorded, line for line" with scenarios {
+  with_examples(() => {
+    expect two_loads(60_000) == CommandResult { stdout: hidden_lead_report }
+    expect two_loads(5000) == CommandResult { stdout: visible_lead_report }
   })
 }
