@@ -15,20 +15,17 @@ None.
 7. No byte program can crash the emulator.
 8. Every overflow caused at the place that I ask about appears exactly once in WENT TO, and every
    sample that blames it exactly once in CAME FROM, with its true cause.
-9. The report, the CSV and `explain` never disagree about the same program and options.
+9. The report, the CSV and `explain` never disagree about the same program and options. Where the
+   report gives an instruction's exact count or estimate as a number, the CSV has that number.
 10. In the CSV, every instruction has exactly one row, and every row has as many cells as the header.
 11. `assemble` never writes to an output named *.asm, or over its own source.
 12. A program's line endings never change what it assembles to.
 
 ## Other rules
-- The error that a remedy should reduce is the share of an event's profile that isn't on the
-  instructions that caused it. The error in each total is shown separately.
 - A turn counts only if an instruction ran during it.
 - A slice is timed from the end of the instruction at which the last one ended.
 - An event that had a turn, and didn't happen during it, is estimated as 0, however often it
   happened at other times.
-- The totals and profiles come from the first trial of `--method`. An event that never happened has
-  a total, and no profile.
 - The sentences on who's blamed and the real leader are left out if they'd give the same percentage.
   They may name an instruction that `--top` has folded into `others`.
 - Turns are the same in every trial and method, so no remedy changes an estimated total.
@@ -37,7 +34,6 @@ None.
   `no samples` if no trial of any method sampled it.
 - Each instruction's estimate is rounded by itself, so a profile may not add up exactly to its total.
 - `--trials` adds no time to `--csv` or `explain`, and none for an instruction that never ran.
-- The same program, options and seed give the same report.
 - An instruction that faults causes no events, and the report covers what ran before it.
 - Locks don't nest: one `unlock` ends the section.
 - `jump` counts as a branch, and is never mispredicted. A store can miss, as a load can.
